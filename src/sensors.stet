@@ -4,6 +4,7 @@
 pub type Counts = Int where -1_000_000_000_000 <= it <= 1_000_000_000_000
 pub type Millionths = Decimal(6)
 pub type Pressure = Millionths where -1_000_000_000_000 <= it <= 1_000_000_000_000
+pub type Dip = Pressure where it >= 0
 
 // A reading from a reference run, or a breakpoint of a curve.
 pub data Point { raw: Counts, pressure: Pressure }
@@ -14,6 +15,7 @@ pub data Sensor {
   max_raw: Counts,
   min_pressure: Pressure,
   max_pressure: Pressure,
+  allowed_dip: Dip = 0,  // how far the pressure may fall, as noise, while the counts don't
 }
 
 pub fn Sensor.covers(self, point: Point) -> Bool {

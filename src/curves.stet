@@ -1,0 +1,64 @@
+// Decides whether a sensor's readings give a curve that may be uploaded.
+import ./pooling
+import ./sensors { Dip, Point, Sensor }
+
+// An accepted fit. Only `fit` makes one, and nothing else can be uploaded.
+pub type Curve { pub readonly sensor: Sensor, pub readonly breakpoints: List<Point> }
+  claim @breakpoints.size >= 2
+  claim every i in 1..@breakpoints.size {
+    @breakpoints[i - 1].raw < @breakpoints[i].raw
+      and @breakpoints[i - 1].pressure <= @breakpoints[i].pressure
+  }
+  claim every point in @breakpoints {
+    @sensor.min_raw <= point.raw <= @sensor.max_raw
+      and @sensor.min_pressure <= point.pressure <= @sensor.max_pressure
+  }
+
+pub type Rejection =
+  | no_readings
+  | out_of_range(Point)
+  | doubles_back(from: Point, to: Point)
+  | never_rises
+
+spec fn is_reversal(from: Point, to: Point, allowed_dip: Dip) -> Bool {
+  from.raw <= to.raw and from.pressure - to.pressure > allowed_dip
+}
+
+// Finds two readings between which the pressure falls too far. Each reading is compared with the
+// highest so far, and not with its neighbor, so that small dips can't add up to a large one.
+fn find_reversal(readings: [Point], allowed_dip: Dip) -> (Point, Point)? {
+  ordered = pooling.in_fitting_order(readings)
+  var peak = try ordered.first()
+  for reading in ordered {
+    if peak.pressure - reading.pressure > allowed_dip { return (peak, reading) }
+    if reading.pressure > peak.pressure { peak = reading }
+  }
+
+  none
+}
+
+pub fn fit(sensor: Sensor, readings: [Point]) -> Curve {
+  claim if succeeds { result.sensor == sensor }
+  claim if succeeds {
+    every from in readings {
+      every to in readings { not is_reversal(from, to, sensor.allowed_dip) }
+    }
+  }
+
+  claim if fails Rejection.doubles_back(from, to) {
+    readings.has(from) and readings.has(to) and is_reversal(from, to, sensor.allowed_dip)
+  }
+
+  if readings.is_empty() { fail Rejection.no_readings }
+  if readings.first_where(reading => not sensor.covers(reading)) is some(stray) {
+    fail Rejection.out_of_range(stray)
+  }
+
+  if find_reversal(readings, sensor.allowed_dip) is some((from, to)) {
+    fail Rejection.doubles_back(from, to)
+  }
+
+  breakpoints = pooling.breakpoints(readings)
+  if breakpoints.size < 2 { fail Rejection.never_rises }
+  Curve { sensor, breakpoints }
+}
