@@ -24,12 +24,30 @@ spec fn is_reversal(from: Point, to: Point, allowed_dip: Dip) -> Bool {
   from.raw <= to.raw and from.pressure - to.pressure > allowed_dip
 }
 
+spec fn never_reverses(readings: [Point], allowed_dip: Dip) -> Bool {
+  every from in readings {
+    every to in readings { not is_reversal(from, to, allowed_dip) }
+  }
+}
+
 // Finds two readings between which the pressure falls too far. Each reading is compared with the
 // highest so far, and not with its neighbor, so that small dips can't add up to a large one.
 fn find_reversal(readings: [Point], allowed_dip: Dip) -> (Point, Point)? {
+  claim if result is some((from, to)) {
+    readings.has(from) and readings.has(to) and is_reversal(from, to, allowed_dip)
+  } else {
+    never_reverses(readings, allowed_dip)
+  }
+
   ordered = pooling.in_fitting_order(readings)
   var peak = try ordered.first()
-  for reading in ordered {
+  for at, reading in ordered {
+    invariant any i in 0..max(at, 1) { ordered[i] == peak }
+    invariant every i in 0..at { ordered[i].pressure <= peak.pressure }
+    invariant every j in 0..at {
+      every i in 0..j { ordered[i].pressure - ordered[j].pressure <= allowed_dip }
+    }
+
     if peak.pressure - reading.pressure > allowed_dip { return (peak, reading) }
     if reading.pressure > peak.pressure { peak = reading }
   }
@@ -39,15 +57,13 @@ fn find_reversal(readings: [Point], allowed_dip: Dip) -> (Point, Point)? {
 
 pub fn fit(sensor: Sensor, readings: [Point]) -> Curve {
   claim if succeeds { result.sensor == sensor }
-  claim if succeeds {
-    every from in readings {
-      every to in readings { not is_reversal(from, to, sensor.allowed_dip) }
-    }
-  }
+  claim if succeeds { never_reverses(readings, sensor.allowed_dip) }
 
   claim if fails Rejection.doubles_back(from, to) {
     readings.has(from) and readings.has(to) and is_reversal(from, to, sensor.allowed_dip)
   }
+
+  claim if fails Rejection.out_of_range(stray) { readings.has(stray) and not sensor.covers(stray) }
 
   if readings.is_empty() { fail Rejection.no_readings }
   if readings.first_where(reading => not sensor.covers(reading)) is some(stray) {

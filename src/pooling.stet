@@ -1,49 +1,93 @@
 // Turns readings into rising breakpoints by centered isotonic regression. Neighboring readings that
 // don't rise are pooled, and each pool becomes one breakpoint, at its mean.
-import ./sensors { Millionths, Point }
+import ./sensors { Millionths, Point, Sensor }
 
-type Pool { count: Int, raw_sum: i128, pressure_sum: i128 }
+type Count = Int where it >= 1
+
+// A running mean. It keeps the exact sum, so that rounding errors can't build up.
+type Mean { count: Count, sum: i128, rounded: Int }
+  claim is_nearest(@rounded, @sum, @count)
+
+// A half rounds up.
+spec fn is_nearest(rounded: Int, sum: Int, count: Int) -> Bool {
+  (2 * rounded - 1) * count <= 2 * sum < (2 * rounded + 1) * count
+}
+
+fn Mean.of_one(value: Int) -> Mean { Mean { count: 1, sum: value, rounded: value } }
+
+fn Mean.merged_with(self, other: Mean) -> Mean {
+  claim min(@rounded, other.rounded) <= result.rounded <= max(@rounded, other.rounded)
+
+  count = @count + other.count
+  sum = @sum + other.sum
+  Mean { count, sum, rounded: Int((2 * sum + count).floor_div(2 * i128(count))) }
+}
+
+type Pool { raw: Mean, pressure: Mean }
 
 fn Pool.of_reading(reading: Point) -> Pool {
-  Pool { count: 1, raw_sum: reading.raw, pressure_sum: reading.pressure.units }
+  Pool { raw: Mean.of_one(reading.raw), pressure: Mean.of_one(reading.pressure.units) }
 }
 
 fn Pool.merged_with(self, other: Pool) -> Pool {
-  Pool {
-    count: @count + other.count,
-    raw_sum: @raw_sum + other.raw_sum,
-    pressure_sum: @pressure_sum + other.pressure_sum,
-  }
+  Pool { raw: @raw.merged_with(other.raw), pressure: @pressure.merged_with(other.pressure) }
 }
 
-fn Pool.mean(self) -> Point {
-  Point {
-    raw: rounded_mean(@raw_sum, @count),
-    pressure: Millionths.units(rounded_mean(@pressure_sum, @count)),
-  }
+fn Pool.center(self) -> Point {
+  Point { raw: @raw.rounded, pressure: Millionths.units(@pressure.rounded) }
 }
 
-// A half rounds away from zero.
-fn rounded_mean(sum: i128, count: Int) -> Int {
-  half = count / 2
-  Int(if sum >= 0 { (sum + half) / count } else { -((half - sum) / count) })
+// The rounded means are compared, since those are what the table will hold.
+fn Pool.rises_to(self, next: Pool) -> Bool {
+  @raw.rounded < next.raw.rounded and @pressure.rounded < next.pressure.rounded
 }
 
-fn rises(from: Point, to: Point) -> Bool { from.raw < to.raw and from.pressure < to.pressure }
+spec fn is_within(pool: Pool, sensor: Sensor) -> Bool {
+  sensor.min_raw <= pool.raw.rounded <= sensor.max_raw
+    and sensor.min_pressure.units <= pool.pressure.rounded <= sensor.max_pressure.units
+}
 
 // Sorts by raw counts. Among equal counts the highest pressure comes first, so that such readings
 // never rise, and end up in one pool.
 pub fn in_fitting_order(readings: [Point]) -> List<Point> {
+  claim is_permutation(result, readings)
+  claim every i in 0..result.size {
+    every j in i..result.size {
+      result[i].raw < result[j].raw
+        or (result[i].raw == result[j].raw and result[i].pressure >= result[j].pressure)
+    }
+  }
+
   readings.sorted_by(reading => (reading.raw, -reading.pressure.units))
 }
 
 pub fn breakpoints(readings: [Point]) -> List<Point> {
+  claim every i in 1..result.size {
+    result[i - 1].raw < result[i].raw and result[i - 1].pressure < result[i].pressure
+  }
+
+  claim every sensor: Sensor {
+    if readings.all(reading => sensor.covers(reading)) { result.all(point => sensor.covers(point)) }
+  }
+
   var pools = List<Pool>()
   for reading in in_fitting_order(readings) {
-    var pool = Pool.of_reading(reading)
+    invariant every i in 1..pools.size { pools[i - 1].rises_to(pools[i]) }
+    invariant every sensor: Sensor {
+      if readings.all(each => sensor.covers(each)) {
+        every done in pools { is_within(done, sensor) }
+      }
+    }
 
-    // The rounded means are compared, since those are what the table will hold.
-    while pools.last() is some(previous) and not rises(previous.mean(), pool.mean()) {
+    var pool = Pool.of_reading(reading)
+    while pools.last() is some(previous) and not previous.rises_to(pool) {
+      invariant every i in 1..pools.size { pools[i - 1].rises_to(pools[i]) }
+      invariant every sensor: Sensor {
+        if readings.all(each => sensor.covers(each)) {
+          is_within(pool, sensor) and every done in pools { is_within(done, sensor) }
+        }
+      }
+
       pool = pool.merged_with(previous)
       _ = pools.pop()
     }
@@ -51,5 +95,5 @@ pub fn breakpoints(readings: [Point]) -> List<Point> {
     pools.push(pool)
   }
 
-  pools.map(pool => pool.mean())
+  pools.map(pool => pool.center())
 }

@@ -22,9 +22,9 @@ test "a dip is pooled with as many earlier readings as it takes" {
     == points([(0, 0), (20, 4), (40, 9)])
 }
 
-test "a half rounds away from zero" {
+test "a half rounds up" {
   expect breakpoints(points([(-2, -1), (-1, -1), (1, 0.000002), (2, 0.000001)]))
-    == points([(-2, -1), (2, 0.000002)])
+    == points([(-1, -1), (2, 0.000002)])
 }
 
 test "many readings at the largest values don't overflow" {
