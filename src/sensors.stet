@@ -15,7 +15,7 @@ pub data Sensor {
   max_raw: Counts,
   min_pressure: Pressure,
   max_pressure: Pressure,
-  allowed_dip: Dip = 0,  // how far the pressure may fall, as noise, while the counts don't
+  allowed_dip: Dip,  // how far the pressure may fall, as noise, while the counts don't
 }
 
 pub fn Sensor.covers(self, point: Point) -> Bool {

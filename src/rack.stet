@@ -1,0 +1,80 @@
+// Reads the sensors file and the run files, which are CSV.
+import csv
+import ./sensors { Counts, Dip, Point, Pressure, Sensor }
+
+pub type Rack {
+  pub readonly sensors: Map<Text, Sensor>,
+  // These may include names that the sensors file doesn't declare.
+  pub readonly readings: Map<Text, List<Point>> = Map(),
+}
+
+pub type InvalidFile = no_sensors | no_readings | declared_twice(name: Text, line: Int)
+
+pub InvalidFile is Shown {
+  fn text(self) -> LogLine {
+    match self {
+      :no_sensors => "it declares no sensors"
+      :no_readings => "it has no readings"
+      :declared_twice(name, line) => "line {line}: {name} is declared twice"
+    }
+  }
+}
+
+type Name = Text where not it.is_empty(), "can't be blank"
+
+data SensorRow {
+  sensor: Name,
+  min_raw: Counts,
+  max_raw: Counts,
+  min_pressure: Pressure,
+  max_pressure: Pressure,
+  allowed_dip: Dip?,
+}
+  where min_raw < max_raw, "min_raw must be below max_raw",
+    min_pressure < max_pressure, "min_pressure must be below max_pressure"
+
+SensorRow is csv.Csv
+
+data RunRow { sensor: Name, raw: Counts, pressure: Pressure }
+RunRow is csv.Csv
+
+const cell_options = csv.RecordOptions { allow_missing: ["allowed_dip"], trim_cells: true }
+
+fn for_each_row<T: csv.Csv + Owned, E>(text: Str, handle: fn(take T, Int) fails E) {
+  var reader = csv.named_reader(text, ',')
+  reader.rename_columns(name => name.trim().lower_ascii())
+  while reader.next() { handle(reader.decode<T>(cell_options), reader.line) }
+}
+
+pub fn Rack.parse(sensors_csv: Str) -> Rack {
+  var sensors = Map<Text, Sensor>()
+  for_each_row<SensorRow>(sensors_csv, (row, line) => {
+    if sensors.has(row.sensor) { fail InvalidFile.declared_twice(row.sensor, line) }
+    sensors[row.sensor] = Sensor {
+      name: row.sensor,
+      min_raw: row.min_raw,
+      max_raw: row.max_raw,
+      min_pressure: row.min_pressure,
+      max_pressure: row.max_pressure,
+      allowed_dip: row.allowed_dip else 0,
+    }
+  })
+
+  if sensors.is_empty() { fail InvalidFile.no_sensors }
+  Rack { sensors }
+}
+
+pub fn Rack.add_run(edit self, run_csv: Str) {
+  var is_empty = true
+  for_each_row<RunRow>(run_csv, (row, _) => {
+    @readings.get_or_insert(row.sensor, []).push(Point { raw: row.raw, pressure: row.pressure })
+    is_empty = false
+  })
+
+  if is_empty { fail InvalidFile.no_readings }
+}
+
+// Returns the declared sensors in order, and then any others that have readings.
+pub fn Rack.names(self) -> List<Text> {
+  @sensors.keys() + @readings.keys().filter(name => not @sensors.has(name))
+}

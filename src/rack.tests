@@ -1,0 +1,69 @@
+import ./points { points }
+
+const header = "sensor,min_raw,max_raw,min_pressure,max_pressure"
+
+fn problem_in_sensors(text: Str) -> Text {
+  _ = Rack.parse(text) catch e { return "{e}" }
+  ""
+}
+
+fn problem_in_run(text: Str) -> Text {
+  var rack = Rack.parse("{header}\nA,0,9,0,9\n")
+  rack.add_run(text) catch e { return "{e}" }
+  ""
+}
+
+test "a sensor is read with its ranges" {
+  rack = Rack.parse("{header},allowed_dip\nA,-5,4095,-1,10.5,0.02\n")
+  expect rack.sensors.values() == [
+    Sensor {
+      name: "A",
+      min_raw: -5,
+      max_raw: 4095,
+      min_pressure: -1,
+      max_pressure: 10.5,
+      allowed_dip: 0.02,
+    },
+  ]
+}
+
+test "no dip is allowed unless one is declared" {
+  rack = Rack.parse(each("{header}\nA,0,9,0,9\n", "{header},allowed_dip\nA,0,9,0,9,\n"))
+  expect rack.sensors.get("A")?.allowed_dip == 0
+}
+
+test "runs are joined by sensor, and undeclared names come last" {
+  var rack = Rack.parse("{header}\nB,0,9,0,9\nA,0,9,0,9\n")
+  rack.add_run("sensor,raw,pressure\nC,7,7\nA,1,0.5\n")
+  rack.add_run("\u{feff}Time, Pressure, Raw, Sensor\r\n09:00, 2.5, 3, A\r\n")
+  expect rack.readings.get("A") == points([(1, 0.5), (3, 2.5)])
+  expect rack.names() == ["B", "A", "C"]
+}
+
+test "a mistake in the sensors file says what and where" {
+  expect problem_in_sensors("") == "it declares no sensors"
+  expect problem_in_sensors("{header}\nA,0,9,0,9\nA,0,9,0,9\n") == "line 3: A is declared twice"
+  expect problem_in_sensors("{header}\nA,9,9,0,9\n") == "min_raw must be below max_raw, on line 2"
+  expect problem_in_sensors("{header}\nA,0,9,9,0\n")
+    == "min_pressure must be below max_pressure, on line 2"
+  expect problem_in_sensors("{header}\n,0,9,0,9\n") == "sensor: can't be blank, on line 2"
+  expect problem_in_sensors("{header},allowed_dip\nA,0,9,0,9,-1\n")
+    == "allowed_dip: must be at least 0, on line 2"
+}
+
+test "a mistake in a run file says what and where" {
+  columns = "sensor,raw,pressure"
+  expect problem_in_run(each("", "not a run", columns)) == "it has no readings"
+  expect problem_in_run("sensor,raw\nA,1\n")
+    == "pressure: there's no column with this name, on line 2"
+  expect problem_in_run("{columns},Raw\nA,1,1,2\n").contains("line 1")
+  expect problem_in_run("{columns}\nA,1.5,1\n") == "raw: must be a whole number, on line 2"
+  expect problem_in_run("{columns}\nA,1000000000001,1\n")
+    == "raw: must be -1000000000000 to 1000000000000, on line 2"
+}
+
+test "a pressure that can't be held exactly is refused" {
+  pressure = each("NaN", "0.1234567", "1e3")
+  expect problem_in_run("sensor,raw,pressure\nA,1,{pressure}\n")
+    == "pressure: must be a number with at most 6 decimal places, on line 2"
+}
