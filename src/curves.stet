@@ -1,6 +1,6 @@
 // Decides whether a sensor's readings give a curve that may be uploaded.
 import ./pooling
-import ./sensors { Dip, Point, Sensor }
+import ./sensors { Counts, Dip, Millionths, Point, Sensor }
 
 // An accepted fit. Only `fit` makes one, and nothing else can be uploaded.
 pub type Curve { pub readonly sensor: Sensor, pub readonly breakpoints: List<Point> }
@@ -77,4 +77,20 @@ pub fn fit(sensor: Sensor, readings: [Point]) -> Curve {
   breakpoints = pooling.breakpoints(readings)
   if breakpoints.size < 2 { fail Rejection.never_rises }
   Curve { sensor, breakpoints }
+}
+
+// Follows the line between the two nearest breakpoints. The curve is flat beyond its ends.
+fn Curve.pressure_at(self, raw: Counts) -> Millionths {
+  next = @breakpoints.partition_point(point => point.raw < raw)
+  if next == 0 { return @breakpoints[0].pressure }
+  low = @breakpoints[next - 1]
+  high = @breakpoints.get(next) else return low.pressure
+  rise = (high.pressure - low.pressure).mul_div(raw - low.raw, high.raw - low.raw, :half_up)
+    else panic("a part of a segment's rise is no larger than all of it")
+  low.pressure + rise
+}
+
+// Returns how far the curve is from the reading that it fits worst.
+pub fn Curve.largest_error(self, readings: [Point]) -> Millionths {
+  readings.map(reading => (@pressure_at(reading.raw) - reading.pressure).abs()).max() else 0
 }

@@ -1,5 +1,4 @@
 import ./points { points }
-import ./sensors { Millionths }
 
 fn gauge(allowed_dip: Dip = 0) -> Sensor {
   Sensor {
@@ -87,4 +86,18 @@ test "any run is rejected for a real reason, or gives a rising curve within it" 
   }
 
   expect fit(curve.sensor, run.reversed()).breakpoints == curve.breakpoints
+}
+
+test "the curve is straight between breakpoints, and flat beyond them" {
+  curve = fit(gauge(), points([(100, 0), (400, 1), (900, 10)]))
+  expect [0, 100, 200, 300, 400, 650, 900, 1000].map(raw => curve.pressure_at(raw))
+    == [0, 0, 0.333333, 0.666667, 1, 5.5, 10, 10]
+}
+
+test "the largest error shows scatter, on either side of the curve" {
+  run = points([(0, 0), (490, 5), (505, 5), (505, 5), (1000, 10)])
+  curve = fit(gauge(), run)
+  expect curve.largest_error(run) == 0.1
+  expect curve.largest_error(run[2..]) == 0.05
+  expect curve.largest_error(curve.breakpoints) == 0
 }
