@@ -21,3 +21,5 @@ pub data Sensor {
 pub fn Sensor.covers(self, point: Point) -> Bool {
   @min_raw <= point.raw <= @max_raw and @min_pressure <= point.pressure <= @max_pressure
 }
+
+pub fn format_pressure(pressure: Millionths) -> Text { pressure.text().without_trailing_zeros() }
