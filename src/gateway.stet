@@ -1,0 +1,78 @@
+// The instrument gateway's HTTP API, which README.md describes.
+import codec
+import json { Json }
+import multipart
+import sha256
+import web
+import ./curves { Curve }
+import ./sensors { Counts, Pressure, format_pressure }
+
+pub type Gateway { api: web.Client }
+
+pub fn at(url: Url) -> Gateway { Gateway { api: web.Client { site: web.site(url) } } }
+
+data Metadata {
+  sensor: Text,
+  sha256: Text,
+  breakpoints: Int,
+  min_raw: Counts,
+  max_raw: Counts,
+  min_pressure: Pressure,
+  max_pressure: Pressure,
+}
+
+Metadata is Json
+
+data Receipt { table_id: TableId, sensor: Text, sha256: Text }
+Receipt is Json
+type TableId = Text where not it.is_empty()
+
+// A table that the gateway has confirmed. Only `upload` makes one.
+pub type StoredTable { pub readonly sensor: Text, pub readonly id: Text }
+
+pub type UploadFailure = not_confirmed(web.SendResult) | no_receipt | wrong_receipt
+
+fn table_file(curve: Curve) -> Text {
+  rows = curve.breakpoints.map(point => "{point.raw},{format_pressure(point.pressure)}\n")
+  "raw,pressure\n{rows.join("")}"
+}
+
+fn checksum(file: Str) -> Text { codec.hex(sha256.sha256(file)) }
+
+fn upload_form(curve: Curve, file: Str, file_checksum: Str) -> multipart.EncodedForm {
+  metadata = json.encode(Metadata {
+    sensor: curve.sensor.name,
+    sha256: file_checksum,
+    breakpoints: curve.breakpoints.size,
+    min_raw: curve.sensor.min_raw,
+    max_raw: curve.sensor.max_raw,
+    min_pressure: curve.sensor.min_pressure,
+    max_pressure: curve.sensor.max_pressure,
+  })
+
+  multipart.encode([
+    :field("metadata", metadata),
+    :file("table", "table.csv", "text/csv", file),
+  ]) catch e {
+    panic("the form's names are fixed and valid: {e}")
+  }
+}
+
+// Stores a table on the gateway, without switching the sensor to it. A status alone confirms
+// nothing, since it may be a proxy's, so the receipt has to name this sensor and this file.
+pub fn Gateway.upload(self, curve: Curve) -> StoredTable {
+  file = table_file(curve)
+  file_checksum = checksum(file)
+  form = upload_form(curve, file, file_checksum)
+  call = web.Request { method: "POST", body: :bytes(form.content_type, form.body) }
+  sent = @api.send("/tables", call)
+  :response(response) = sent else fail UploadFailure.not_confirmed(sent)
+  if response.status is not 200 | 201 { fail UploadFailure.not_confirmed(sent) }
+
+  receipt = response.parse_json<Receipt>() catch _ { fail UploadFailure.no_receipt }
+  if receipt.sensor != curve.sensor.name or receipt.sha256.lower_ascii() != file_checksum {
+    fail UploadFailure.wrong_receipt
+  }
+
+  StoredTable { sensor: receipt.sensor, id: receipt.table_id }
+}

@@ -1,0 +1,103 @@
+// These tests script the gateway's side of each connection, on a simulated network.
+import client
+import fake_net
+import test_peers { Step, response_steps, with_peers }
+import ./curves
+import ./points { points }
+import ./sensors { Sensor }
+
+with fake_net, Http = client.new_pool(quiet: true)
+
+const expected_file = "raw,pressure\n100,-0.5\n500,5\n900,10.000001\n"
+const expected_checksum = "565455dfac2d3a34c63a8605bdbc2cbb9ce9e8b3dc2fca9b4401d2a6b7487738"
+
+fn sample_curve() -> Curve {
+  sensor = Sensor {
+    name: "PT-1",
+    min_raw: 0,
+    max_raw: 1000,
+    min_pressure: -1,
+    max_pressure: 11,
+    allowed_dip: 0,
+  }
+
+  curves.fit(sensor, points([(100, -0.5), (500, 5), (900, 10.000001)])) catch _ {
+    panic("it rises")
+  }
+}
+
+fn receipt(sensor: Str = "PT-1", sum: Str = expected_checksum, table_id: Str = "t1") -> Text {
+  json.object().put("table_id", table_id).put("sensor", sensor).put("sha256", sum).finish()
+}
+
+fn reply(status: Int, body: Str = "") -> List<Step> { response_steps(20, status, body) }
+fn drop_connection() -> List<Step> { [Step { action: :reset }] }
+fn stay_silent() -> List<Step> { [] }
+
+data Heard { at_ms: Int, message: Text }
+
+// Answers each request with the next script, and with the last one once they've run out.
+fn against(scripts: [List<Step>], program: concurrent fn(Gateway)) -> List<Heard> {
+  gateway = at("http://gateway:80") catch _ { panic("it's a URL") }
+  var heard = List<Heard>()
+  run = with_peers(
+    1h,
+    [test_peers.Server { port: 80 }],
+    [],
+    (event, received) => {
+      message = test_peers.read_http_message(edit received) else return []
+      heard.push(Heard { at_ms: event.at_ms, message })
+      scripts[min(heard.size, scripts.size) - 1]
+    },
+    () => program(gateway),
+  )
+  expect run.result is not none
+  heard
+}
+
+test "an upload is a form with the table file and its metadata" {
+  heard = against([reply(201, receipt())], gateway => {
+    stored = gateway.upload(sample_curve()) catch _ { panic("it was confirmed") }
+    expect stored == StoredTable { sensor: "PT-1", id: "t1" }
+  })
+
+  [request] = heard else panic("one request is enough")
+  (head, some(body)) = request.message.cut_text("\r\n\r\n") else panic("it has a body")
+  expect head.starts_with("POST /tables ")
+
+  content_type = head.lines().filter_map(line => line.strip_prefix("content-type: ")).first()
+  form = multipart.read_with_files(content_type, body)
+  expect form.file("table")?.content == copy expected_file.bytes
+  expect form.fields.get("metadata")
+    == `{"sensor":"PT-1","sha256":"`
+      + expected_checksum
+      + `","breakpoints":3,`
+      + `"min_raw":0,"max_raw":1000,"min_pressure":-1.000000,"max_pressure":11.000000}`
+}
+
+test "only a 200 or a 201 confirms an upload, even with a good receipt" {
+  status = each(202, 302, 400, 409, 500, 503)
+  _ = against([reply(status, receipt())], gateway => {
+    expect gateway.upload(sample_curve()) fails :not_confirmed(_)
+  })
+}
+
+test "an upload that's dropped or never answered isn't confirmed" {
+  _ = against([each(drop_connection(), stay_silent())], gateway => {
+    expect gateway.upload(sample_curve()) fails :not_confirmed(_)
+  })
+}
+
+test "a reply without a receipt doesn't confirm an upload" {
+  body = each("", "<html>", "\{\}", receipt(table_id: ""))
+  _ = against([reply(200, body)], gateway => {
+    expect gateway.upload(sample_curve()) fails :no_receipt
+  })
+}
+
+test "a receipt for another sensor or file doesn't confirm an upload" {
+  body = each(receipt(sensor: "PT-2"), receipt(sum: checksum("raw,pressure\n")))
+  _ = against([reply(201, body)], gateway => {
+    expect gateway.upload(sample_curve()) fails :wrong_receipt
+  })
+}
