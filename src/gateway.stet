@@ -76,3 +76,18 @@ pub fn Gateway.upload(self, curve: Curve) -> StoredTable {
 
   StoredTable { sensor: receipt.sensor, id: receipt.table_id }
 }
+
+data Activation { sensor: Text, table_id: Text }
+Activation is Json
+
+// After `unknown`, the sensor may be using either its old table or the new one.
+pub type ActivationFailure = not_done(web.SendResult) | unknown(web.SendResult)
+
+// Switches the table's sensor over to it. A 202 only promises that, so it doesn't count.
+pub fn Gateway.activate(self, stored: StoredTable) {
+  body = json.encode(Activation { sensor: stored.sensor, table_id: stored.id })
+  sent = @api.send("/activations", web.Request { method: "POST", body: :json(body) })
+  if sent is :response(response) and response.status is 200 | 201 | 204 { return }
+  if sent.shows_not_done() { fail ActivationFailure.not_done(sent) }
+  fail ActivationFailure.unknown(sent)
+}

@@ -101,3 +101,28 @@ test "a receipt for another sensor or file doesn't confirm an upload" {
     expect gateway.upload(sample_curve()) fails :wrong_receipt
   })
 }
+
+fn sample_table() -> StoredTable { StoredTable { sensor: "PT-1", id: "t1" } }
+
+test "an activation names the sensor and the stored table" {
+  heard = against([reply(each(200, 201, 204))], gateway => {
+    gateway.activate(sample_table()) catch _ { panic("it was confirmed") }
+  })
+
+  [request] = heard else panic("one request is enough")
+  expect request.message.starts_with("POST /activations ")
+  expect request.message.ends_with(`{"sensor":"PT-1","table_id":"t1"}`)
+}
+
+test "an activation that's refused wasn't done" {
+  _ = against([reply(each(400, 404, 409, 429))], gateway => {
+    expect gateway.activate(sample_table()) fails :not_done(_)
+  })
+}
+
+test "an activation without a clear answer may have been done" {
+  _ = against(
+    [each(drop_connection(), stay_silent(), reply(202), reply(500), reply(504))],
+    gateway => { expect gateway.activate(sample_table()) fails :unknown(_) },
+  )
+}
