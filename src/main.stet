@@ -1,16 +1,28 @@
 import cli
 import io
+import settings
 import system
 import ./curves
+import ./gateway { Gateway }
 import ./rack { Rack }
 import ./report { FitSummary, Outcome, Status }
 
-// Fits a calibration curve to each sensor's reference runs.
-data Options { sensors_file: cli.File, run_files: RunFiles }
+// Fits a calibration curve to each sensor's reference runs, and pushes it to the gateway.
+data Options {
+  sensors_file: cli.File,  // CSV: sensor, min_raw, max_raw, min_pressure, max_pressure, allowed_dip
+  run_files: RunFiles,  // CSV: sensor, raw, pressure
+  gateway_url: cli.Setting?,  // the gateway's address
+  is_dry_run: Bool,  // fit and report, but send nothing
+}
 
 type RunFiles = List<cli.File> where it.size > 0
 
-Options is cli.Cli { sensors_file as "SENSORS", run_files as "RUN" }
+Options is cli.Cli {
+  sensors_file as "SENSORS",
+  run_files as "RUN",
+  gateway_url as "--gateway URL",
+  is_dry_run as "--dry-run"
+}
 
 type BadInput { message: LogLine }
 
@@ -28,32 +40,50 @@ fn parse_file<T: Owned, E: Shown>(file: cli.File, parse: fn(Str) -> T fails E) -
   }
 }
 
-fn calibrate(loaded: Rack, name: Str) -> Outcome {
+// Returns none for a dry run.
+fn chosen_gateway(options: Options) -> Gateway? {
+  if options.is_dry_run { return none }
+  address = options.gateway_url else fail BadInput { message: "give --gateway URL, or --dry-run" }
+  url = settings.parse_url(address.setting())
+    else fail BadInput { message: "--gateway must be an http or https URL" }
+  gateway.at(url) catch e { fail BadInput { message: "--gateway: {e}" } }
+}
+
+fn calibrate(loaded: Rack, name: Str, destination: Gateway?) -> Outcome {
   sensor = loaded.sensors.get(name) else return :undeclared
   readings = loaded.readings.get(name) else []
   curve = curves.fit(sensor, readings) catch rejection { return :rejected(rejection) }
-  :accepted(FitSummary {
+  summary = FitSummary {
     breakpoint_count: curve.breakpoints.size,
     largest_error: curve.largest_error(readings),
-  })
+  }
+
+  target = destination else return :accepted(summary)
+  stored = target.upload(curve) catch failure { return :upload_failed(failure) }
+  target.activate(stored) catch failure { return :activation_failed(failure, stored.id) }
+  :updated(summary, stored.id)
 }
 
-fn calibrate_all(loaded: Rack) -> u8 {
+// Each line is printed as soon as it's known, since a large rack takes minutes.
+fn calibrate_all(loaded: Rack, destination: Gateway?) -> u8 {
   names = loaded.names()
   name_width = names.map(name => name.char_count()).max() else 0
   var statuses = List<Status>()
   for name in names {
-    outcome = calibrate(loaded, name)
+    outcome = calibrate(loaded, name, destination)
     Console.print(report.line(name, name_width, outcome))
     statuses.push(report.status_of(outcome))
   }
 
-  Console.print(report.totals(statuses))
+  Console.print(report.totals(statuses, is_dry_run: destination is none))
   report.exit_code(statuses)
 }
 
 fn main() -> u8 {
   options = cli.read<Options>("calpush") catch e { return cli.report(e) }
-  loaded = read_rack(options) catch e { return io.report(2, "calpush: {e.message}") }
-  calibrate_all(loaded)
+  (destination, loaded) = (chosen_gateway(options), read_rack(options)) catch e {
+    return io.report(2, "calpush: {e.message}")
+  }
+
+  calibrate_all(loaded, destination)
 }

@@ -1,7 +1,60 @@
-// These tests run the real main on a simulated machine.
-import server/scenarios { CommandResult, run_command, write_file }
+// These tests run the real main on a simulated machine, against a fake gateway.
+import codec
+import json
+import multipart
+import sha256
+import server/scenarios {
+  Behavior, CommandResult, FakeResponse, PeerRequest, Peers, peer_address, run_command,
+  set_peer_behavior, write_file,
+}
 
 with scenarios
+
+// ## The fake gateway
+
+data FakeTable { sensor: Text, file: Text }
+
+shared type FakeGateway {
+  tables: Map<Text, FakeTable> = Map(),   // by id
+  active_files: Map<Text, Text> = Map(),  // by sensor
+}
+
+FakeGateway is Peers {
+  fn respond(edit self, request: PeerRequest) -> FakeResponse {
+    match request.route {
+      ["POST", "tables"] => {
+        uploaded = read_upload(request) catch e { panic("a malformed upload: {e}") }
+        expect uploaded.sensor != "B"  // Its fit is rejected in every test.
+
+        table_id = "t{@tables.size + 1}"
+        @tables[table_id] = uploaded
+        receipt = json.object()
+          .put("table_id", table_id)
+          .put("sensor", uploaded.sensor)
+          .put("sha256", codec.hex(sha256.sha256(uploaded.file)))
+        FakeResponse { status: 201, body: receipt.finish() }
+      }
+      ["POST", "activations"] => {
+        stored = @tables.get(request.text_at("table_id")) else panic("it was never uploaded")
+        expect stored.sensor == request.text_at("sensor")
+        @active_files[stored.sensor] = stored.file
+        FakeResponse { status: 204 }
+      }
+      else => FakeResponse { status: 404 }
+    }
+  }
+}
+
+with Peers = FakeGateway {}
+
+fn read_upload(request: PeerRequest) -> FakeTable {
+  form = multipart.read_with_files(request.header("content-type"), request.body)
+  metadata = json.parse(form.fields.get("metadata") else panic("it has metadata"))
+  file = form.file("table") else panic("it has a table")
+  FakeTable { sensor: metadata.at("sensor").text(), file: file.content.utf8_lossy() }
+}
+
+// ## Running the command
 
 const header = "sensor,min_raw,max_raw,min_pressure,max_pressure"
 const columns = "sensor,raw,pressure"
@@ -13,12 +66,48 @@ fn with_rack(scene: fn()) {
     ("up.csv", "{columns}\nA,100,0\nA,496,5\nA,900,10\nB,100,0\nB,600,5\nB,550,10\nC,0,0\n"),
     ("down.csv", "{columns}\nA,504,5\nC,800,7.5\n"),
   ]
+  _ = peer_address("gateway")  // This creates the peer, so that a test can set its behavior.
   scenarios.run(main, autostart: false, files: files, scene)
 }
 
-test "each sensor is fitted to all of its runs" {
+const file_for_a = "raw,pressure\n100,0\n500,5\n900,10\n"
+const file_for_c = "raw,pressure\n0,0\n800,7.5\n"
+
+fn push(arguments: Str = "sensors.csv up.csv down.csv") -> CommandResult {
+  run_command("--gateway {peer_address("gateway")} {arguments}")
+}
+
+// ## Tests
+
+test "accepted curves become active, and a rejected one is never sent" {
   with_rack(() => {
-    expect run_command("sensors.csv up.csv down.csv") == CommandResult {
+    expect push() == CommandResult {
+      exit_code: 1,
+      stdout: """
+        A  updated   table t1, 3 breakpoints, largest error 0.05
+        B  rejected  it doubles back from pressure 10 at 550 counts to pressure 5 at 600 counts
+        C  updated   table t2, 2 breakpoints, largest error 0
+        2 updated, 1 rejected, 0 failed
+
+        """,
+    }
+
+    expect Peers.active_files == Map.of_pairs([("A", file_for_a), ("C", file_for_c)])
+  })
+}
+
+test "the exit code is 0 if every sensor is updated" {
+  with_rack(() => {
+    write_file("one.csv", "{header}\nrack 1/../é,0,9,0,9\n")
+    write_file("run.csv", "{columns}\nrack 1/../é,0,0\nrack 1/../é,9,9\n")
+    expect push("one.csv run.csv").exit_code == 0
+    expect Peers.active_files.keys() == ["rack 1/../é"]
+  })
+}
+
+test "a dry run fits each sensor to all of its runs, and sends nothing" {
+  with_rack(() => {
+    expect push("--dry-run sensors.csv up.csv down.csv") == CommandResult {
       exit_code: 1,
       stdout: """
         A  accepted  3 breakpoints, largest error 0.05
@@ -28,13 +117,15 @@ test "each sensor is fitted to all of its runs" {
 
         """,
     }
+
+    expect Peers.tables.is_empty()
   })
 }
 
 test "every other rejection gives its reason" {
   with_rack(() => {
     write_file("odd.csv", "{columns}\nA,0,0\nA,900,10.5\nB,1,1\n\"D\nE\",1,1\n")
-    expect run_command("sensors.csv odd.csv") == CommandResult {
+    expect run_command("--dry-run sensors.csv odd.csv") == CommandResult {
       exit_code: 1,
       stdout: """
         A    rejected  pressure 10.5 at 900 counts is outside its declared range
@@ -51,13 +142,65 @@ test "every other rejection gives its reason" {
 test "a mistake in any file stops the run" {
   with_rack(() => {
     write_file("bad.csv", "{columns}\nA,1,1\nA,x,1\n")
-    expect run_command("sensors.csv up.csv bad.csv") == CommandResult {
+    expect push("sensors.csv up.csv bad.csv") == CommandResult {
       exit_code: 2,
       stderr: "calpush: \"bad.csv\": raw: must be a whole number, on line 3\n",
     }
 
-    expect run_command("sensors.csv up.csv gone.csv")
+    expect push("sensors.csv up.csv gone.csv")
       == CommandResult { exit_code: 2, stderr: "calpush: \"gone.csv\": no such file or folder\n" }
-    expect run_command("sensors.csv").exit_code == 2
+    expect push("sensors.csv").exit_code == 2
+    expect Peers.tables.is_empty()
+  })
+}
+
+test "the gateway's address is required, and has to be a URL" {
+  with_rack(() => {
+    expect run_command("sensors.csv up.csv")
+      == CommandResult { exit_code: 2, stderr: "calpush: give --gateway URL, or --dry-run\n" }
+    expect run_command("--gateway rack-7 sensors.csv up.csv")
+      == CommandResult { exit_code: 2, stderr: "calpush: --gateway must be an http or https URL\n" }
+  })
+}
+
+test "a refused upload is reported with the gateway's reason, and the run goes on" {
+  with_rack(() => {
+    set_peer_behavior("gateway", Behavior {
+      path: "/tables",
+      response: :status(422),
+      body: "locked\n",
+    })
+
+    run = push()
+    reason = "unchanged, as the upload wasn't confirmed: the gateway answered 422 (locked)"
+    expect run.exit_code == 3 and Peers.active_files.is_empty()
+    expect run.stdout.lines()[0] == "A  failed    {reason}"
+    expect run.stdout.lines()[2..] == ["C  failed    {reason}", "0 updated, 1 rejected, 2 failed"]
+  })
+}
+
+test "a refused activation is reported as unchanged" {
+  with_rack(() => {
+    set_peer_behavior("gateway", Behavior {
+      path: "/activations",
+      response: :status(409),
+      body: "",
+    })
+
+    run = push()
+    expect run.exit_code == 3 and Peers.active_files.is_empty()
+    expect run.stdout.lines()[0]
+      == "A  failed    unchanged, as table t1 wasn't activated: the gateway answered 409"
+  })
+}
+
+test "an activation whose reply is lost isn't reported as unchanged" {
+  with_rack(() => {
+    set_peer_behavior("gateway", Behavior { path: "/activations", delay: 1m })
+    run = push()
+    expect run.exit_code == 3 and Peers.active_files.has("A")
+    expect run.stdout.starts_with(
+      "A  failed    check the gateway, as table t1 may or may not be active: "
+    )
   })
 }

@@ -1,35 +1,55 @@
 // What became of each sensor, in the engineer's words.
 import printf
+import web
 import ./curves { Rejection }
+import ./gateway { ActivationFailure, UploadFailure }
 import ./sensors { Millionths, Point, format_pressure }
 
 pub data FitSummary { breakpoint_count: Int, largest_error: Millionths }
 
-pub type Outcome = accepted(FitSummary) | undeclared | rejected(Rejection)
+pub type Outcome =
+  | accepted(FitSummary)  // only in a dry run
+  | updated(FitSummary, table_id: Text)
+  | undeclared
+  | rejected(Rejection)
+  | upload_failed(UploadFailure)
+  | activation_failed(ActivationFailure, table_id: Text)
 
-pub type Status = accepted | rejected
+pub type Status = accepted | updated | rejected | failed
 
 pub table status_of(outcome: Outcome) -> Status {
-  :accepted(_)                => :accepted
-  :undeclared or :rejected(_) => :rejected
+  :accepted(_)                                  => :accepted
+  :updated(_, _)                                => :updated
+  :undeclared or :rejected(_)                   => :rejected
+  :upload_failed(_) or :activation_failed(_, _) => :failed
 }
+
+const max_quoted_bytes = 200
 
 pub fn line(name: Str, name_width: Int, outcome: Outcome) -> Text {
   status = status_of(outcome).name.pad_end(8)
 
-  // A name comes from a file, and mustn't be able to forge a line or control the terminal.
+  // A name in a file, or a reply from the gateway, mustn't be able to forge a line or control the
+  // terminal.
   printf.replace_control_chars("{name.pad_end(name_width)}  {status}  {details(outcome)}")
 }
 
 fn details(outcome: Outcome) -> Text {
   match outcome {
     :accepted(summary) => describe_fit(summary)
+    :updated(summary, table_id) => "table {table_id}, {describe_fit(summary)}"
     :undeclared => "it isn't in the sensors file"
     :rejected(:no_readings) => "it has no readings"
     :rejected(:never_rises) => "its readings don't rise, so there's only one breakpoint"
     :rejected(:out_of_range(stray)) => "{describe_reading(stray)} is outside its declared range"
     :rejected(:doubles_back(from, to)) =>
       "it doubles back from {describe_reading(from)} to {describe_reading(to)}"
+    :upload_failed(failure) =>
+      "unchanged, as the upload wasn't confirmed: {describe_upload(failure)}"
+    :activation_failed(:not_done(sent), table_id) =>
+      "unchanged, as table {table_id} wasn't activated: {describe_answer(sent)}"
+    :activation_failed(:unknown(sent), table_id) =>
+      "check the gateway, as table {table_id} may or may not be active: {describe_answer(sent)}"
   }
 }
 
@@ -41,10 +61,32 @@ fn describe_reading(reading: Point) -> Text {
   "pressure {format_pressure(reading.pressure)} at {reading.raw} counts"
 }
 
-pub fn totals(statuses: [Status]) -> Text {
-  Status.all.map(shown => "{statuses.count(status => status == shown)} {shown.name}").join(", ")
+fn describe_upload(failure: UploadFailure) -> Text {
+  match failure {
+    :not_confirmed(sent) => describe_answer(sent)
+    :no_receipt => "the gateway's reply isn't a receipt"
+    :wrong_receipt => "the gateway's receipt is for another sensor or file"
+  }
+}
+
+fn describe_answer(sent: web.SendResult) -> Text {
+  :response(response) = sent else return sent.describe()
+  body = response.lossy_text()
+  explanation = body.trim().first_bytes(max_quoted_bytes)
+  if explanation.is_empty() { return "the gateway answered {response.status}" }
+  "the gateway answered {response.status} ({explanation})"
+}
+
+pub fn totals(statuses: [Status], is_dry_run: Bool) -> Text {
+  shown: List<Status> = if is_dry_run {
+    [:accepted, :rejected]
+  } else {
+    [:updated, :rejected, :failed]
+  }
+
+  shown.map(counted => "{statuses.count(status => status == counted)} {counted.name}").join(", ")
 }
 
 pub fn exit_code(statuses: [Status]) -> u8 {
-  if statuses.has(:rejected) { 1 } else { 0 }
+  if statuses.has(:failed) { 3 } else if statuses.has(:rejected) { 1 } else { 0 }
 }
