@@ -2,6 +2,7 @@
 import codec
 import json { Json }
 import multipart
+import rate_limit
 import sha256
 import web
 import ./curves { Curve }
@@ -9,7 +10,13 @@ import ./sensors { Counts, Pressure, format_pressure }
 
 pub type Gateway { api: web.Client }
 
-pub fn at(url: Url) -> Gateway { Gateway { api: web.Client { site: web.site(url) } } }
+pub type RequestsPerSecond = Int where 1 <= it <= 1000
+
+pub fn at(url: Url, rate: RequestsPerSecond) -> Gateway {
+  // Requests are spaced evenly, which suits a gateway that allows no burst too.
+  max_rate = rate_limit.WindowLimit { n: 1, per: 1s / rate }
+  Gateway { api: web.Client { site: web.site(url), max_rate } }
+}
 
 data Metadata {
   sensor: Text,

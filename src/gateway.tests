@@ -38,7 +38,7 @@ data Heard { at_ms: Int, message: Text }
 
 // Answers each request with the next script, and with the last one once they've run out.
 fn against(scripts: [List<Step>], program: concurrent fn(Gateway)) -> List<Heard> {
-  gateway = at("http://gateway:80") catch _ { panic("it's a URL") }
+  gateway = at("http://gateway:80", rate: 2) catch _ { panic("it's a URL") }
   var heard = List<Heard>()
   run = with_peers(
     1h,

@@ -12,6 +12,7 @@ data Options {
   sensors_file: cli.File,  // CSV: sensor, min_raw, max_raw, min_pressure, max_pressure, allowed_dip
   run_files: RunFiles,  // CSV: sensor, raw, pressure
   gateway_url: cli.Setting?,  // the gateway's address
+  rate: gateway.RequestsPerSecond = 2,  // the most requests to send in a second
   is_dry_run: Bool,  // fit and report, but send nothing
 }
 
@@ -46,7 +47,7 @@ fn chosen_gateway(options: Options) -> Gateway? {
   address = options.gateway_url else fail BadInput { message: "give --gateway URL, or --dry-run" }
   url = settings.parse_url(address.setting())
     else fail BadInput { message: "--gateway must be an http or https URL" }
-  gateway.at(url) catch e { fail BadInput { message: "--gateway: {e}" } }
+  gateway.at(url, options.rate) catch e { fail BadInput { message: "--gateway: {e}" } }
 }
 
 fn calibrate(loaded: Rack, name: Str, destination: Gateway?) -> Outcome {

@@ -17,10 +17,12 @@ data FakeTable { sensor: Text, file: Text }
 shared type FakeGateway {
   tables: Map<Text, FakeTable> = Map(),   // by id
   active_files: Map<Text, Text> = Map(),  // by sensor
+  arrivals: List<Moment> = [],
 }
 
 FakeGateway is Peers {
   fn respond(edit self, request: PeerRequest) -> FakeResponse {
+    @arrivals.push(request.at)
     match request.route {
       ["POST", "tables"] => {
         uploaded = read_upload(request) catch e { panic("a malformed upload: {e}") }
@@ -202,5 +204,24 @@ test "an activation whose reply is lost isn't reported as unchanged" {
     expect run.stdout.starts_with(
       "A  failed    check the gateway, as table t1 may or may not be active: "
     )
+  })
+}
+
+fn write_large_rack(sensor_count: Int) {
+  names = List.filled_by(sensor_count, i => "S{i}")
+  write_file("many.csv", "{header}\n" + names.map(name => "{name},0,9,0,9\n").join(""))
+  write_file("run.csv", "{columns}\n" + names.map(name => "{name},0,0\n{name},9,9\n").join(""))
+}
+
+test "a large rack is pushed at nearly the rate, and never above it" {
+  (option, rate) = each(("", 2), ("--rate 1", 1), ("--rate 7", 7))
+  with_rack(() => {
+    write_large_rack(20)
+    expect push("{option} many.csv run.csv").exit_code == 0
+
+    arrivals = Peers.arrivals
+    expect arrivals.size == 40
+    for i in rate..arrivals.size { expect arrivals[i] - arrivals[i - rate] > 1s }
+    expect arrivals[39] - arrivals[0] < 46s / rate
   })
 }
