@@ -15,7 +15,13 @@ pub type RequestsPerSecond = Int where 1 <= it <= 1000
 pub fn at(url: Url, rate: RequestsPerSecond) -> Gateway {
   // Requests are spaced evenly, which suits a gateway that allows no burst too.
   max_rate = rate_limit.WindowLimit { n: 1, per: 1s / rate }
-  Gateway { api: web.Client { site: web.site(url), max_rate } }
+  retry = web.Retry { max_attempts: 3, first_delay: 1s, time_limit: 2m, keep_last_response: true }
+  Gateway { api: web.Client { site: web.site(url), max_rate, retry } }
+}
+
+// Both requests are safe to repeat. At worst, the gateway stores a spare copy of a table.
+fn Gateway.post(self, path: Url, body: web.Body) -> web.SendResult {
+  @api.send(path, web.Request { method: "POST", body, effect: :repeatable })
 }
 
 data Metadata {
@@ -71,8 +77,7 @@ pub fn Gateway.upload(self, curve: Curve) -> StoredTable {
   file = table_file(curve)
   file_checksum = checksum(file)
   form = upload_form(curve, file, file_checksum)
-  call = web.Request { method: "POST", body: :bytes(form.content_type, form.body) }
-  sent = @api.send("/tables", call)
+  sent = @post("/tables", :bytes(form.content_type, form.body))
   :response(response) = sent else fail UploadFailure.not_confirmed(sent)
   if response.status is not 200 | 201 { fail UploadFailure.not_confirmed(sent) }
 
@@ -93,7 +98,7 @@ pub type ActivationFailure = not_done(web.SendResult) | unknown(web.SendResult)
 // Switches the table's sensor over to it. A 202 only promises that, so it doesn't count.
 pub fn Gateway.activate(self, stored: StoredTable) {
   body = json.encode(Activation { sensor: stored.sensor, table_id: stored.id })
-  sent = @api.send("/activations", web.Request { method: "POST", body: :json(body) })
+  sent = @post("/activations", :json(body))
   if sent is :response(response) and response.status is 200 | 201 | 204 { return }
   if sent.shows_not_done() { fail ActivationFailure.not_done(sent) }
   fail ActivationFailure.unknown(sent)

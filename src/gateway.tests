@@ -126,3 +126,61 @@ test "an activation without a clear answer may have been done" {
     gateway => { expect gateway.activate(sample_table()) fails :unknown(_) },
   )
 }
+
+test "an upload is tried again after a passing fault, three times in all" {
+  fault = each(drop_connection(), stay_silent(), reply(429), reply(503))
+  heard = against([fault, fault, reply(201, receipt()), fault], gateway => {
+    expect (gateway.upload(sample_curve()) catch _ { panic("it was confirmed") }) == sample_table()
+    expect gateway.upload(sample_curve()) fails :not_confirmed(_)
+  })
+
+  expect heard.size == 6
+}
+
+test "an upload that's refused isn't tried again" {
+  heard = against([reply(422)], gateway => {
+    expect gateway.upload(sample_curve()) fails :not_confirmed(_)
+  })
+
+  expect heard.size == 1
+}
+
+test "a refusal doesn't settle an earlier try that was lost" {
+  _ = against([each(drop_connection(), reply(504)), reply(each(409, 429))], gateway => {
+    expect gateway.activate(sample_table()) fails :unknown(_)
+  })
+}
+
+// Responds and keeps the connection open.
+fn reply_with_header(status: Int, header: Str) -> List<Step> {
+  [test_peers.send(20, "HTTP/1.1 {status} X\r\n{header}\r\ncontent-length: 0\r\n\r\n")]
+}
+
+test "a gateway that asks for a wait gets it" {
+  heard = against([reply_with_header(429, "retry-after: 7"), reply(200)], gateway => {
+    gateway.activate(sample_table()) catch _ { panic("it was confirmed") }
+  })
+
+  expect heard.size == 2 and heard[1].at_ms - heard[0].at_ms >= 7000
+}
+
+test "a gateway that asks for hours doesn't hold up the run" {
+  heard = against([reply_with_header(429, "retry-after: 7200")], gateway => {
+    expect gateway.activate(sample_table()) fails :not_done(_)
+    expect gateway.upload(sample_curve()) fails :not_confirmed(_)
+  })
+
+  expect heard.size == 1
+}
+
+test "a try that follows a dropped connection waits its turn too" {
+  kept_open = reply_with_header(200, "connection: keep-alive")
+  heard = against([kept_open, [Step { action: each(:reset, :close) }], kept_open], gateway => {
+    for _ in 0..3 {
+      gateway.activate(sample_table()) catch _ { panic("it was confirmed") }
+    }
+  })
+
+  expect heard.size == 4
+  for i in 1..heard.size { expect heard[i].at_ms - heard[i - 1].at_ms > 500 }
+}
