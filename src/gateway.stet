@@ -8,20 +8,47 @@ import web
 import ./curves { Curve }
 import ./sensors { Counts, Pressure, format_pressure }
 
-pub type Gateway { api: web.Client }
+pub type Gateway { api: web.Client, spacing: Duration }
 
 pub type RequestsPerSecond = Int where 1 <= it <= 1000
 
 pub fn at(url: Url, rate: RequestsPerSecond) -> Gateway {
-  // Requests are spaced evenly, which suits a gateway that allows no burst too.
-  max_rate = rate_limit.WindowLimit { n: 1, per: 1s / rate }
-  retry = web.Retry { max_attempts: 3, first_delay: 1s, time_limit: 2m, keep_last_response: true }
-  Gateway { api: web.Client { site: web.site(url), max_rate, retry } }
+  Gateway { api: web.Client { site: web.site(url) }, spacing: spacing_for(rate) }
+}
+
+pub locked port Turns = rate_limit.Limiter
+
+// Requests are spaced evenly, which also suits a gateway that allows no burst.
+pub fn limiter(rate: RequestsPerSecond) -> rate_limit.Limiter {
+  rate_limit.Limiter.new(rate_limit.WindowLimit { n: 1, per: spacing_for(rate) }, margin: 0s)
+}
+
+// The extra tenth allows for a gateway whose clock is coarse.
+fn spacing_for(rate: RequestsPerSecond) -> Duration { 1100ms / rate }
+
+const retry = web.Retry {
+  max_attempts: 3,
+  first_delay: 1s,
+  time_limit: 2m,
+  keep_last_response: true,
 }
 
 // Both requests are safe to repeat. At worst, the gateway stores a spare copy of a table.
 fn Gateway.post(self, path: Url, body: web.Body) -> web.SendResult {
-  @api.send(path, web.Request { method: "POST", body, effect: :repeatable })
+  call = web.Request { method: "POST", body, effect: :repeatable }
+  web.with_retries(call, retry, () => @send_in_turn(path, call))
+}
+
+fn Gateway.send_in_turn(self, path: Url, call: web.Request) -> web.SendResult {
+  rate_limit.wait_for_turn(Turns) catch reason { return :not_sent(:no_turn(reason)) }
+
+  // With `:once`, the client doesn't send the request again by itself, out of turn.
+  sent = @api.send(path, web.Request { ..call, effect: :once })
+
+  // The gateway counts a request when it arrives, which a slow connection can make long after its
+  // turn. So the wait for the next turn starts from the answer.
+  Turns.pause(max(@spacing, web.retry_wait(sent)))
+  sent
 }
 
 data Metadata {

@@ -6,7 +6,7 @@ import ./curves
 import ./points { points }
 import ./sensors { Sensor }
 
-with fake_net, Http = client.new_pool(quiet: true)
+with fake_net, Http = client.new_pool(quiet: true), Turns = limiter(rate: 2)
 
 const expected_file = "raw,pressure\n100,-0.5\n500,5\n900,10.000001\n"
 const expected_checksum = "565455dfac2d3a34c63a8605bdbc2cbb9ce9e8b3dc2fca9b4401d2a6b7487738"
@@ -37,12 +37,16 @@ fn stay_silent() -> List<Step> { [] }
 data Heard { at_ms: Int, message: Text }
 
 // Answers each request with the next script, and with the last one once they've run out.
-fn against(scripts: [List<Step>], program: concurrent fn(Gateway)) -> List<Heard> {
+fn against(
+  scripts: [List<Step>],
+  program: concurrent fn(Gateway),
+  dials: List<fake_net.ConnectOutcome> = [],
+) -> List<Heard> {
   gateway = at("http://gateway:80", rate: 2) catch _ { panic("it's a URL") }
   var heard = List<Heard>()
   run = with_peers(
     1h,
-    [test_peers.Server { port: 80 }],
+    [test_peers.Server { port: 80, dials }],
     [],
     (event, received) => {
       message = test_peers.read_http_message(edit received) else return []
@@ -182,5 +186,16 @@ test "a try that follows a dropped connection waits its turn too" {
   })
 
   expect heard.size == 4
+  for i in 1..heard.size { expect heard[i].at_ms - heard[i - 1].at_ms > 500 }
+}
+
+test "a request that's slow to connect doesn't crowd the next one" {
+  heard = against([reply(200)], dials: [:delay(900), :delay(0)], program: gateway => {
+    for _ in 0..3 {
+      gateway.activate(sample_table()) catch _ { panic("it was confirmed") }
+    }
+  })
+
+  expect heard.size == 3
   for i in 1..heard.size { expect heard[i].at_ms - heard[i - 1].at_ms > 500 }
 }

@@ -1,4 +1,5 @@
 import cli
+import client
 import io
 import settings
 import system
@@ -86,5 +87,8 @@ fn main() -> u8 {
     return io.report(2, "calpush: {e.message}")
   }
 
-  calibrate_all(loaded, destination)
+  // The pool is quiet because the report already says why a request failed.
+  with gateway.Turns = gateway.limiter(options.rate), Http = client.new_pool(quiet: true) {
+    calibrate_all(loaded, destination)
+  }
 }
