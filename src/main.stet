@@ -2,7 +2,9 @@ import cli
 import client
 import io
 import settings
+import sockets
 import system
+import tasks
 import ./curves
 import ./gateway { Gateway }
 import ./rack { Rack }
@@ -61,6 +63,7 @@ fn calibrate(loaded: Rack, name: Str, destination: Gateway?) -> Outcome {
   }
 
   target = destination else return :accepted(summary)
+  if tasks.is_canceled() { return :interrupted }
   stored = target.upload(curve) catch failure { return :upload_failed(failure) }
   target.activate(stored) catch failure { return :activation_failed(failure, stored.id) }
   :updated(summary, stored.id)
@@ -89,6 +92,10 @@ fn main() -> u8 {
 
   // The pool is quiet because the report already says why a request failed.
   with gateway.Turns = gateway.limiter(options.rate), Http = client.new_pool(quiet: true) {
-    calibrate_all(loaded, destination)
+    // Ctrl-C stops the requests, but the report is still finished.
+    (exit_code, received) =
+      sockets.until_signal([:int, :term, :hup], 5s, () => calibrate_all(loaded, destination))
+    if received is some(signal) { Signals.exit_with_signal(signal) }
+    exit_code
   }
 }

@@ -5,7 +5,7 @@ import multipart
 import sha256
 import server/scenarios {
   Behavior, CommandResult, FakeResponse, PeerRequest, Peers, peer_address, run_command,
-  set_peer_behavior, write_file,
+  set_peer_behavior, start_command, wait, write_file,
 }
 
 with scenarios
@@ -223,5 +223,20 @@ test "a large rack is pushed at nearly the rate, and never above it" {
     expect arrivals.size == 40
     for i in rate..arrivals.size { expect arrivals[i] - arrivals[i - rate] > 1s }
     expect arrivals[39] - arrivals[0] < 46s / rate
+  })
+}
+
+test "after Ctrl-C nothing more is sent, and the report is finished" {
+  with_rack(() => {
+    set_peer_behavior("gateway", Behavior { path: "/activations", delay: 5s })
+    process = start_command("--gateway {peer_address("gateway")} sensors.csv up.csv down.csv")
+    wait(2s)
+    process.signal(:int)
+    expect process.wait_for_exit(1s) == 130 and Peers.arrivals.size == 2
+
+    lines = process.stdout().lines().map(line => "{line}")
+    expect lines[0].starts_with("A  failed    check the gateway")
+    expect lines[2..]
+      == ["C  failed    unchanged, as the run was interrupted", "0 updated, 1 rejected, 2 failed"]
   })
 }

@@ -12,16 +12,17 @@ pub type Outcome =
   | updated(FitSummary, table_id: Text)
   | undeclared
   | rejected(Rejection)
+  | interrupted
   | upload_failed(UploadFailure)
   | activation_failed(ActivationFailure, table_id: Text)
 
 pub type Status = accepted | updated | rejected | failed
 
 pub table status_of(outcome: Outcome) -> Status {
-  :accepted(_)                                  => :accepted
-  :updated(_, _)                                => :updated
-  :undeclared or :rejected(_)                   => :rejected
-  :upload_failed(_) or :activation_failed(_, _) => :failed
+  :accepted(_)                => :accepted
+  :updated(_, _)              => :updated
+  :undeclared or :rejected(_) => :rejected
+  :interrupted or :upload_failed(_) or :activation_failed(_, _) => :failed
 }
 
 const max_quoted_bytes = 200
@@ -44,6 +45,7 @@ fn details(outcome: Outcome) -> Text {
     :rejected(:out_of_range(stray)) => "{describe_reading(stray)} is outside its declared range"
     :rejected(:doubles_back(from, to)) =>
       "it doubles back from {describe_reading(from)} to {describe_reading(to)}"
+    :interrupted => "unchanged, as the run was interrupted"
     :upload_failed(failure) =>
       "unchanged, as the upload wasn't confirmed: {describe_upload(failure)}"
     :activation_failed(:not_done(sent), table_id) =>
