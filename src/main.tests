@@ -3,8 +3,9 @@ import codec
 import json
 import multipart
 import sha256
+import tasks
 import server/scenarios {
-  Behavior, CommandResult, FakeResponse, PeerRequest, Peers, peer_address, run_command,
+  Behavior, CommandResult, FakeResponse, PeerRequest, Peers, peer_address, run_command, set_peer,
   set_peer_behavior, start_command, wait, write_file,
 }
 
@@ -238,5 +239,55 @@ test "after Ctrl-C nothing more is sent, and the report is finished" {
     expect lines[0].starts_with("A  failed    check the gateway")
     expect lines[2..]
       == ["C  failed    unchanged, as the run was interrupted", "0 updated, 1 rejected, 2 failed"]
+  })
+}
+
+fn expect_uploads_confirmed_first() {
+  expect before Peers.respond(request) {
+    request.route != ["POST", "activations"]
+      or any Peers.respond(_) returned response {
+        response.status == 201 and response.body.contains("\"{request.text_at("table_id")}\"")
+      }
+  }
+}
+
+// Compares each line of a report with the table that the gateway is really using.
+fn expect_truthful(run: CommandResult) {
+  for (name, file) in [("A", file_for_a), ("C", file_for_c)] {
+    line = run.stdout.lines().first_where(line => line.starts_with("{name} ")) else continue
+    if line.contains(" updated ") { expect Peers.active_files.get(name) == file }
+    if line.contains(" unchanged, ") { expect not Peers.active_files.has(name) }
+  }
+}
+
+test "whatever fails, an upload is confirmed before its activation, and the report is true" {
+  with_rack(() => {
+    run = simulate(() => push())
+    wait(1m)  // Any request that's still on its way arrives.
+    expect_truthful(run)
+
+    expect push().stdout.ends_with("2 updated, 1 rejected, 0 failed\n")
+    expect Peers.active_files == Map.of_pairs([("A", file_for_a), ("C", file_for_c)])
+    expect_uploads_confirmed_first()
+  })
+}
+
+test "the same holds with a gateway that gets most requests wrong" {
+  with_rack(() => {
+    set_peer("gateway", :flaky(60))
+    run = simulate(only: [], () => push())
+    wait(1m)
+    expect run.stdout.lines().size == 4
+    expect_truthful(run)
+    expect_uploads_confirmed_first()
+  })
+}
+
+test "two runs at once each activate the tables that they uploaded" {
+  with_rack(() => {
+    runs = simulate(only: [], () => tasks.map_index(2, _ => push()))
+    expect runs.all(run => run.stdout.ends_with("2 updated, 1 rejected, 0 failed\n"))
+    expect Peers.active_files == Map.of_pairs([("A", file_for_a), ("C", file_for_c)])
+    expect_uploads_confirmed_first()
   })
 }
