@@ -98,9 +98,23 @@ fn upload_form(curve: Curve, file: Str, file_checksum: Str) -> multipart.Encoded
   }
 }
 
+fn read_receipt(response: web.Response) -> Receipt? {
+  json.try_decode<Receipt>(try response.body.utf8())
+}
+
 // Stores a table on the gateway, without switching the sensor to it. A status alone confirms
 // nothing, since it may be a proxy's, so the receipt has to name this sensor and this file.
 pub fn Gateway.upload(self, curve: Curve) -> StoredTable {
+  claim if succeeds { result.sensor == curve.sensor.name }
+  claim if succeeds {
+    last Gateway.post returned :response(response)
+      and response.status is 200 | 201
+      and read_receipt(response) is some(receipt)
+      and receipt.table_id == result.id
+      and receipt.sensor == curve.sensor.name
+      and receipt.sha256.lower_ascii() == checksum(table_file(curve))
+  }
+
   file = table_file(curve)
   file_checksum = checksum(file)
   form = upload_form(curve, file, file_checksum)
@@ -108,7 +122,7 @@ pub fn Gateway.upload(self, curve: Curve) -> StoredTable {
   :response(response) = sent else fail UploadFailure.not_confirmed(sent)
   if response.status is not 200 | 201 { fail UploadFailure.not_confirmed(sent) }
 
-  receipt = response.parse_json<Receipt>() catch _ { fail UploadFailure.no_receipt }
+  receipt = read_receipt(response) else fail UploadFailure.no_receipt
   if receipt.sensor != curve.sensor.name or receipt.sha256.lower_ascii() != file_checksum {
     fail UploadFailure.wrong_receipt
   }
@@ -124,6 +138,10 @@ pub type ActivationFailure = not_done(web.SendResult) | unknown(web.SendResult)
 
 // Switches the table's sensor over to it. A 202 only promises that, so it doesn't count.
 pub fn Gateway.activate(self, stored: StoredTable) {
+  claim if succeeds {
+    last Gateway.post returned :response(response) and response.status is 200 | 201 | 204
+  }
+
   body = json.encode(Activation { sensor: stored.sensor, table_id: stored.id })
   sent = @post("/activations", :json(body))
   if sent is :response(response) and response.status is 200 | 201 | 204 { return }

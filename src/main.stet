@@ -10,6 +10,14 @@ import ./gateway { Gateway }
 import ./rack { Rack }
 import ./report { FitSummary, Outcome, Status }
 
+// A rejected fit is never uploaded.
+claim before Gateway.upload(_, curve) { last curves.fit returned curve }
+
+// A table is activated only after the gateway has confirmed its upload.
+claim before Gateway.activate(_, stored) { last Gateway.upload returned stored }
+
+claim never uses network except [Gateway.upload, Gateway.activate]
+
 // Fits a calibration curve to each sensor's reference runs, and pushes it to the gateway.
 data Options {
   sensors_file: cli.File,  // CSV: sensor, min_raw, max_raw, min_pressure, max_pressure, allowed_dip
@@ -54,6 +62,15 @@ fn chosen_gateway(options: Options) -> Gateway? {
 }
 
 fn calibrate(loaded: Rack, name: Str, destination: Gateway?) -> Outcome {
+  claim (result is :updated(_, _)) == Gateway.activate returned _
+  claim if result is :interrupted | :upload_failed(_) | :rejected(_) | :undeclared {
+    Gateway.activate never called
+  }
+
+  claim if destination is none {
+    Gateway.upload never called and Gateway.activate never called
+  }
+
   sensor = loaded.sensors.get(name) else return :undeclared
   readings = loaded.readings.get(name) else []
   curve = curves.fit(sensor, readings) catch rejection { return :rejected(rejection) }
