@@ -9,7 +9,8 @@
   and falls up to that size are averaged out as noise.
 - **Is the declared range one of pressure or of raw counts?** Each sensor declares both. A reading
   outside either one rejects the sensor's fit. It isn't clamped or dropped.
-- **How many is "a few requests a second"?** Two, unless `--rate` says otherwise.
+- **How many is "a few requests a second"?** Two, unless `--rate` says otherwise. Each run counts
+  only its own requests.
 
 ## Rules that must always hold
 1. In every accepted table, the breakpoints strictly increase in raw counts and never decrease in
@@ -17,5 +18,21 @@
 2. Every value in a table lies within its sensor's declared range.
 3. A rejected fit is never uploaded.
 4. A sensor is switched to a table only after the gateway has confirmed the upload of that table.
-5. The gateway never gets more requests in a second than it accepts.
+5. A run never sends the gateway more requests in a second than it accepts, counting retries.
 6. The report lists every sensor once, and tells the truth about which table it's using.
+
+## Other rules
+- Sensors are pushed one at a time, in the order of the sensors file. One that fails doesn't stop
+  the rest. Undeclared names that have readings are reported last.
+- A declared sensor with no readings is reported as rejected.
+- These stop the run with exit code 2: a sensor that's declared twice, a minimum that isn't below
+  its maximum, a file with no rows, and a number beyond ±10^12.
+- Means are rounded to whole counts and to millionths of a pressure, and a half rounds up.
+- For the largest error, the curve is taken to be flat beyond its first and last breakpoints.
+- After each answer, the next request waits 1.1 s divided by the rate, or longer if the gateway's
+  Retry-After asks for that.
+- A request is tried up to three times, for 10 s each and two minutes in all. It's tried again after
+  a failed or lost connection, a timeout, a 429, a 502, a 503 or a 504.
+- A repeated or unconfirmed upload may leave an inactive table on the gateway. Nothing removes it.
+- After Ctrl-C, SIGTERM or SIGHUP nothing more is sent. The report is finished, with the remaining
+  accepted sensors as failed, and the program ends by that signal.
