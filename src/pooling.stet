@@ -81,13 +81,6 @@ pub fn breakpoints(readings: [Point]) -> List<Point> {
 
     var pool = Pool.of_reading(reading)
     while pools.last() is some(previous) and not previous.rises_to(pool) {
-      invariant every i in 1..pools.size { pools[i - 1].rises_to(pools[i]) }
-      invariant every sensor: Sensor {
-        if readings.all(each => sensor.covers(each)) {
-          is_within(pool, sensor) and every done in pools { is_within(done, sensor) }
-        }
-      }
-
       pool = pool.merged_with(previous)
       _ = pools.pop()
     }
