@@ -72,6 +72,7 @@ These are proved for every input:
   204.
 
 These are only tested: reading the CSV files, that the breakpoints are the best fit (against the
-textbook formula), writing a curve into the table file and the form, the request rate, retries,
-dry runs, Ctrl-C, and the report's text, including that `unchanged` is true when replies are lost.
-The gateways in the tests are fakes, and the program hasn't been run against a real one.
+textbook formula), writing a curve into the table file and the form, working out the checksum,
+parsing a receipt, the request rate, retries, dry runs, Ctrl-C, and the report's text, including
+that `unchanged` is true when replies are lost. The gateways in the tests are fakes, and the program
+hasn't been run against a real one.

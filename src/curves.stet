@@ -9,10 +9,12 @@ pub type Curve { pub readonly sensor: Sensor, pub readonly breakpoints: List<Poi
     @breakpoints[i - 1].raw < @breakpoints[i].raw
       and @breakpoints[i - 1].pressure <= @breakpoints[i].pressure
   }
-  claim every point in @breakpoints {
-    @sensor.min_raw <= point.raw <= @sensor.max_raw
-      and @sensor.min_pressure <= point.pressure <= @sensor.max_pressure
-  }
+  claim every point in @breakpoints { is_in_range(point, @sensor) }
+
+spec fn is_in_range(point: Point, sensor: Sensor) -> Bool {
+  sensor.min_raw <= point.raw <= sensor.max_raw
+    and sensor.min_pressure <= point.pressure <= sensor.max_pressure
+}
 
 pub type Rejection =
   | no_readings
@@ -63,7 +65,9 @@ pub fn fit(sensor: Sensor, readings: [Point]) -> Curve {
     readings.has(from) and readings.has(to) and is_reversal(from, to, sensor.allowed_dip)
   }
 
-  claim if fails Rejection.out_of_range(stray) { readings.has(stray) and not sensor.covers(stray) }
+  claim if fails Rejection.out_of_range(stray) {
+    readings.has(stray) and not is_in_range(stray, sensor)
+  }
 
   if readings.is_empty() { fail Rejection.no_readings }
   if readings.first_where(reading => not sensor.covers(reading)) is some(stray) {
