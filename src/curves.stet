@@ -32,6 +32,24 @@ spec fn never_reverses(readings: [Point], allowed_dip: Dip) -> Bool {
   }
 }
 
+// A reading at the highest counts has no more pressure than one at the lowest counts.
+spec fn ends_no_higher(readings: [Point]) -> Bool {
+  any first in readings {
+    any last in readings {
+      last.pressure <= first.pressure
+        and every reading in readings { first.raw <= reading.raw <= last.raw }
+    }
+  }
+}
+
+// Nothing is wrong with these readings, so the engineer expects a table.
+spec fn is_sound(readings: [Point], sensor: Sensor) -> Bool {
+  not readings.is_empty()
+    and (every reading in readings { is_in_range(reading, sensor) })
+    and never_reverses(readings, sensor.allowed_dip)
+    and not ends_no_higher(readings)
+}
+
 // Finds two readings between which the pressure falls too far. Each reading is compared with the
 // highest so far, and not with its neighbor, so that small dips can't add up to a large one.
 fn find_reversal(readings: [Point], allowed_dip: Dip) -> (Point, Point)? {
@@ -59,7 +77,30 @@ fn find_reversal(readings: [Point], allowed_dip: Dip) -> (Point, Point)? {
 
 pub fn fit(sensor: Sensor, readings: [Point]) -> Curve {
   claim if succeeds { result.sensor == sensor }
+  claim if succeeds { result.breakpoints == pooling.breakpoints(readings) }
   claim if succeeds { never_reverses(readings, sensor.allowed_dip) }
+  claim if succeeds {
+    every reading in readings { is_in_range(reading, sensor) }
+  }
+
+  claim if is_sound(readings, sensor) { succeeds }
+
+  // A sensor that's stuck at one pressure never gets a table.
+  claim if succeeds {
+    any reading in readings { reading.pressure != readings[0].pressure }
+  }
+
+  claim (fails Rejection.no_readings) == readings.is_empty()
+  claim if fails Rejection.never_rises { ends_no_higher(readings) }
+
+  // A real rise is never mistaken for none. With no allowed dip, all the pressures are the same.
+  claim if fails Rejection.never_rises {
+    every low in readings {
+      every high in readings {
+        high.pressure.units - low.pressure.units <= 2 * sensor.allowed_dip.units
+      }
+    }
+  }
 
   claim if fails Rejection.doubles_back(from, to) {
     readings.has(from) and readings.has(to) and is_reversal(from, to, sensor.allowed_dip)
@@ -80,6 +121,16 @@ pub fn fit(sensor: Sensor, readings: [Point]) -> Curve {
 
   breakpoints = pooling.breakpoints(readings)
   if breakpoints.size < 2 { fail Rejection.never_rises }
+
+  // If the readings had only one pressure, a range of just that pressure would cover the curve.
+  spec stuck = Sensor {
+    ..sensor,
+    min_pressure: readings[0].pressure,
+    max_pressure: readings[0].pressure,
+  }
+
+  prove not (stuck.covers(breakpoints[0]) and stuck.covers(breakpoints[1]))
+  prove not readings.all(reading => stuck.covers(reading))
   Curve { sensor, breakpoints }
 }
 

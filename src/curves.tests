@@ -56,6 +56,13 @@ test "a curve needs two breakpoints" {
   expect fit(gauge(1), points([(100, 1), (100, 2)])) fails :never_rises
 }
 
+test "a rise that's smaller than the allowed dip is accepted, unless the run ends no higher" {
+  rising = points([(100, 1), (900, 1.000001)])
+  expect fit(gauge(5), rising).breakpoints == rising
+  expect fit(gauge(1), points([(100, 1), (400, 0), (600, 2), (900, 1)])).breakpoints.size == 2
+  expect fit(gauge(1), points([(100, 1), (400, 1.5), (900, 0.5)])) fails :never_rises
+}
+
 type Small = Int where 0 <= it <= 6
 
 // Values a few millionths apart make ties and rounding common.

@@ -70,8 +70,25 @@ pub fn breakpoints(readings: [Point]) -> List<Point> {
     if readings.all(reading => sensor.covers(reading)) { result.all(point => sensor.covers(point)) }
   }
 
+  claim result.is_empty() == readings.is_empty()
+
+  // The curve starts no higher than its first reading, and ends no lower than its last.
+  claim if not readings.is_empty() {
+    ordered = in_fitting_order(readings)
+    result[0].pressure <= ordered[0].pressure
+      and result[result.size - 1].pressure >= ordered[ordered.size - 1].pressure
+  }
+
+  ordered = in_fitting_order(readings)
   var pools = List<Pool>()
-  for reading in in_fitting_order(readings) {
+  for at, reading in ordered {
+    invariant pools.is_empty() == (at == 0)
+    invariant if at > 0 {
+      pools[0].pressure.rounded <= ordered[0].pressure.units
+        and pools[pools.size - 1].pressure.rounded >= ordered[at - 1].pressure.units
+        and pools[pools.size - 1].raw.rounded <= ordered[at - 1].raw
+    }
+
     invariant every i in 1..pools.size { pools[i - 1].rises_to(pools[i]) }
     invariant every sensor: Sensor {
       if readings.all(each => sensor.covers(each)) {
@@ -81,6 +98,14 @@ pub fn breakpoints(readings: [Point]) -> List<Point> {
 
     var pool = Pool.of_reading(reading)
     while pools.last() is some(previous) and not previous.rises_to(pool) {
+      invariant pool.raw.rounded <= reading.raw and pool.pressure.rounded >= reading.pressure.units
+      invariant (pools.first() else pool).pressure.rounded <= ordered[0].pressure.units
+      invariant if pools.last() is some(below) {
+        below.raw.rounded < pool.raw.rounded
+          or (below.raw.rounded == pool.raw.rounded
+            and below.pressure.rounded >= pool.pressure.rounded)
+      }
+
       pool = pool.merged_with(previous)
       _ = pools.pop()
     }
