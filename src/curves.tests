@@ -108,3 +108,19 @@ test "the largest error shows scatter, on either side of the curve" {
   expect curve.largest_error(run[2..]) == 0.05
   expect curve.largest_error(curve.breakpoints) == 0
 }
+
+test "the largest error is exact for the widest ranges" {
+  limit = 1_000_000_000_000
+  widest = Sensor {
+    name: "PT-1",
+    min_raw: -limit,
+    max_raw: limit,
+    min_pressure: -1_000_000_000_000,
+    max_pressure: 1_000_000_000_000,
+    allowed_dip: 0,
+  }
+
+  curve = fit(widest, points([(-limit, widest.min_pressure), (limit, widest.max_pressure)]))
+  expect curve.largest_error(points([(limit - 1, 999_999_999_999.000001)])) == 0.000001
+  expect curve.largest_error(points([(limit, widest.min_pressure)])) == 2_000_000_000_000
+}
