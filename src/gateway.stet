@@ -6,7 +6,8 @@ import rate_limit
 import sha256
 import web
 import ./curves { Curve }
-import ./sensors { Counts, Pressure, format_pressure }
+import ./sensors { Counts, Pressure }
+import ./tables { table_file }
 
 pub type Gateway { api: web.Client, spacing: Duration }
 
@@ -71,11 +72,6 @@ type TableId = Text where not it.is_empty()
 pub type StoredTable { pub readonly sensor: Text, pub readonly id: Text }
 
 pub type UploadFailure = not_confirmed(web.SendResult) | no_receipt | wrong_receipt
-
-fn table_file(curve: Curve) -> Text {
-  rows = curve.breakpoints.map(point => "{point.raw},{format_pressure(point.pressure)}\n")
-  "raw,pressure\n{rows.join("")}"
-}
 
 fn checksum(file: Str) -> Text { codec.hex(sha256.sha256(file)) }
 

@@ -1,4 +1,5 @@
 // What the engineer says about a sensor, and what was recorded from it.
+part proofs/pressure_text
 
 // These bounds are far beyond any instrument. They keep the difference of two values in range.
 pub type Counts = Int where -1_000_000_000_000 <= it <= 1_000_000_000_000
@@ -22,4 +23,35 @@ pub fn Sensor.covers(self, point: Point) -> Bool {
   @min_raw <= point.raw <= @max_raw and @min_pressure <= point.pressure <= @max_pressure
 }
 
-pub fn format_pressure(pressure: Millionths) -> Text { pressure.text().without_trailing_zeros() }
+spec fn is_digits(text: [u8]) -> Bool {
+  text.size > 0 and every c in text { '0' <= c <= '9' }
+}
+
+// The millionths in a number such as 12 or 12.5, which has at most six decimal places.
+spec fn unsigned_millionths(text: [u8]) -> Int? {
+  (whole, after_point) = text.cut('.')
+  fraction = after_point else "0"
+  if not is_digits(whole) or not is_digits(fraction) or fraction.size > 6 { return none }
+  value_of_digits(whole, 10) * 1_000_000
+    + value_of_digits(fraction + repeated_byte('0', 6 - fraction.size), 10)
+}
+
+// How the gateway or the engineer reads a pressure, such as -0.5.
+pub spec fn spells_pressure(text: [u8], pressure: Millionths) -> Bool {
+  if pressure < 0 {
+    text.starts_with("-") and unsigned_millionths(text[1..]) == -pressure.units
+  } else {
+    unsigned_millionths(text) == pressure.units
+  }
+}
+
+pub fn format_pressure(pressure: Millionths) -> Text {
+  claim spells_pressure(result, pressure)
+  claim not result.has(',') and not result.has('\n')
+
+  full = pressure.text()
+  proof pressure_has_six_places(pressure)
+  short = full.without_trailing_zeros()
+  proof pressure_reads_back(pressure, short)
+  short
+}
