@@ -7,7 +7,7 @@ import sha256
 import web
 import ./curves { Curve }
 import ./sensors { Counts, Pressure }
-import ./tables { table_file }
+import ./tables { spells_table, table_file }
 
 pub type Gateway { api: web.Client, spacing: Duration }
 
@@ -36,6 +36,19 @@ const retry = web.Retry {
 
 // Both requests are safe to repeat. At worst, the gateway stores a spare copy of a table.
 fn Gateway.post(self, path: Url, body: web.Body) -> web.SendResult {
+  // Every try takes a turn of its own.
+  claim before web.Client.send(_, _, _) {
+    last rate_limit.wait_for_turn returned _
+      and web.Client.send.calls.size < rate_limit.wait_for_turn.calls.size
+  }
+
+  // A response is always one that the gateway gave to one of the tries.
+  claim if result is :response(response) {
+    any web.Client.send(_, _, _) returned :response(given) {
+      given.status == response.status and given.body == response.body
+    }
+  }
+
   call = web.Request { method: "POST", body, effect: :repeatable }
   web.with_retries(call, retry, () => @send_in_turn(path, call))
 }
@@ -75,6 +88,14 @@ pub type UploadFailure = not_confirmed(web.SendResult) | no_receipt | wrong_rece
 
 fn checksum(file: Str) -> Text { codec.hex(sha256.sha256(file)) }
 
+spec fn describes(metadata: Metadata, curve: Curve) -> Bool {
+  metadata.sensor == curve.sensor.name
+    and metadata.breakpoints == curve.breakpoints.size
+    and (metadata.min_raw, metadata.max_raw) == (curve.sensor.min_raw, curve.sensor.max_raw)
+    and metadata.min_pressure == curve.sensor.min_pressure
+    and metadata.max_pressure == curve.sensor.max_pressure
+}
+
 fn upload_form(curve: Curve, file: Str, file_checksum: Str) -> multipart.EncodedForm {
   metadata = json.encode(Metadata {
     sensor: curve.sensor.name,
@@ -95,12 +116,35 @@ fn upload_form(curve: Curve, file: Str, file_checksum: Str) -> multipart.Encoded
 }
 
 fn read_receipt(response: web.Response) -> Receipt? {
+  claim if result is some(receipt) { json.means(response.body, receipt) }
+
   json.try_decode<Receipt>(try response.body.utf8())
 }
 
 // Stores a table on the gateway, without switching the sensor to it. A status alone confirms
 // nothing, since it may be a proxy's, so the receipt has to name this sensor and this file.
 pub fn Gateway.upload(self, curve: Curve) -> StoredTable {
+  // The form has this curve's breakpoints, under its own sensor's name and limits.
+  claim before multipart.encode(parts) {
+    parts is [:field("metadata", text), :file("table", _, "text/csv", file)]
+      and spells_table(file, curve.breakpoints)
+      and any metadata: Metadata {
+        json.spells(text, metadata)
+          and describes(metadata, curve)
+          and metadata.sha256 == codec.hex(sha256.sha256(file))
+      }
+  }
+
+  // Every try sends that form.
+  claim before web.Client.send(_, path, call) {
+    path == "/tables"
+      and call.method == "POST"
+      and call.body is :bytes(content_type, body)
+      and last multipart.encode returned form
+      and content_type == form.content_type
+      and body == form.body
+  }
+
   claim if succeeds { result.sensor == curve.sensor.name }
   claim if succeeds {
     last Gateway.post returned :response(response)
@@ -109,6 +153,16 @@ pub fn Gateway.upload(self, curve: Curve) -> StoredTable {
       and receipt.table_id == result.id
       and receipt.sensor == curve.sensor.name
       and receipt.sha256.lower_ascii() == checksum(table_file(curve))
+  }
+
+  // A matching receipt is never turned down.
+  claim Gateway.post.calls.size == 1
+  claim if fails {
+    not (last Gateway.post returned :response(response)
+      and response.status is 200 | 201
+      and read_receipt(response) is some(receipt)
+      and receipt.sensor == curve.sensor.name
+      and receipt.sha256.lower_ascii() == checksum(table_file(curve)))
   }
 
   file = table_file(curve)
@@ -134,9 +188,22 @@ pub type ActivationFailure = not_done(web.SendResult) | unknown(web.SendResult)
 
 // Switches the table's sensor over to it. A 202 only promises that, so it doesn't count.
 pub fn Gateway.activate(self, stored: StoredTable) {
-  claim if succeeds {
-    last Gateway.post returned :response(response) and response.status is 200 | 201 | 204
+  // Every try names the confirmed table and its sensor.
+  claim before web.Client.send(_, path, call) {
+    path == "/activations"
+      and call.method == "POST"
+      and call.body is :json(text)
+      and json.spells(text, Activation { sensor: stored.sensor, table_id: stored.id })
   }
+
+  // The sensor is only said to be unchanged if the answer shows that.
+  claim if fails ActivationFailure.not_done(_) {
+    last Gateway.post returned sent and sent.shows_not_done()
+  }
+
+  claim Gateway.post.calls.size == 1
+  claim succeeds
+    == (last Gateway.post returned :response(response) and response.status is 200 | 201 | 204)
 
   body = json.encode(Activation { sensor: stored.sensor, table_id: stored.id })
   sent = @post("/activations", :json(body))

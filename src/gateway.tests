@@ -106,6 +106,12 @@ test "a receipt for another sensor or file doesn't confirm an upload" {
   })
 }
 
+test "a receipt may have its checksum in capitals" {
+  _ = against([reply(200, receipt(sum: expected_checksum.upper_ascii()))], gateway => {
+    expect (gateway.upload(sample_curve()) catch _ { panic("it was confirmed") }) == sample_table()
+  })
+}
+
 fn sample_table() -> StoredTable { StoredTable { sensor: "PT-1", id: "t1" } }
 
 test "an activation names the sensor and the stored table" {
