@@ -18,6 +18,10 @@ claim before Gateway.activate(_, stored) { last Gateway.upload returned stored }
 
 claim never uses network except [Gateway.upload, Gateway.activate]
 
+// Every request is made for a sensor of the rack that was read, so `calibrate`'s claims cover it.
+claim never uses network except [calibrate]
+claim before calibrate(loaded, _, _) { last read_rack returned found and identical(found, loaded) }
+
 // Fits a calibration curve to each sensor's reference runs, and pushes it to the gateway.
 data Options {
   sensors_file: cli.File,  // CSV: sensor, min_raw, max_raw, min_pressure, max_pressure, allowed_dip
@@ -40,6 +44,10 @@ type BadInput { message: LogLine }
 
 // Everything is read first, so that a mistake in any file stops the run before it has begun.
 fn read_rack(options: Options) -> Rack {
+  claim if succeeds {
+    Rack.add_run.calls.size == options.run_files.size and Rack.add_run never failed
+  }
+
   var loaded = parse_file(options.sensors_file, text => Rack.parse(text))
   for file in options.run_files { parse_file(file, text => loaded.add_run(text)) }
   loaded
@@ -62,6 +70,17 @@ fn chosen_gateway(options: Options) -> Gateway? {
 }
 
 fn calibrate(loaded: Rack, name: Str, destination: Gateway?) -> Outcome {
+  // What's pushed for a name is the fit of that sensor's own limits and readings.
+  claim before curves.fit(sensor, readings) {
+    loaded.sensors.get(name) == sensor and readings == loaded.readings_of(name)
+  }
+
+  claim before Gateway.upload(_, curve) {
+    last curves.fit returned curve and curve.sensor.name == name
+  }
+
+  claim before Gateway.activate(_, stored) { stored.sensor == name }
+
   claim (result is :updated(_, _)) == Gateway.activate returned _
   claim if result is :interrupted | :upload_failed(_) | :rejected(_) | :undeclared {
     Gateway.activate never called

@@ -7,6 +7,9 @@ pub type Rack {
   // These may include names that the sensors file doesn't declare.
   pub readonly readings: Map<Text, List<Point>> = Map(),
 }
+  claim every name, sensor in @sensors { sensor.name == name }
+
+pub spec fn Rack.readings_of(self, name: Str) -> [Point] { @readings.get(name) else [] }
 
 pub type InvalidFile = no_sensors | no_readings | declared_twice(name: Text, line: Int)
 
@@ -46,7 +49,27 @@ fn for_each_row<T: csv.Csv + Owned, E>(text: Str, handle: fn(take T, Int) fails 
   while reader.next() { handle(reader.decode<T>(cell_options), reader.line) }
 }
 
+spec fn declares(row: SensorRow, sensor: Sensor) -> Bool {
+  sensor.name == row.sensor
+    and (sensor.min_raw, sensor.max_raw) == (row.min_raw, row.max_raw)
+    and (sensor.min_pressure, sensor.max_pressure) == (row.min_pressure, row.max_pressure)
+    and sensor.allowed_dip == (row.allowed_dip else 0)
+}
+
 pub fn Rack.parse(sensors_csv: Str) -> Rack {
+  // Each row gives one sensor its limits, and there are no other sensors.
+  claim if succeeds {
+    every csv.Reader.decode<SensorRow>(_, _) returned row {
+      result.sensors.get(row.sensor) is some(sensor) and declares(row, sensor)
+    }
+  }
+
+  claim if succeeds {
+    result.sensors.size == csv.Reader.decode<SensorRow>.calls.size
+  }
+
+  claim if succeeds { result.readings.is_empty() }
+
   var sensors = Map<Text, Sensor>()
   for_each_row<SensorRow>(sensors_csv, (row, line) => {
     if sensors.has(row.sensor) { fail InvalidFile.declared_twice(row.sensor, line) }
@@ -64,7 +87,24 @@ pub fn Rack.parse(sensors_csv: Str) -> Rack {
   Rack { sensors }
 }
 
+spec fn rows_so_far() -> [RunRow] {
+  csv.Reader.decode<RunRow>.calls.filter_map(call => call.result)
+}
+
+spec fn readings_in(rows: [RunRow], name: Str) -> [Point] {
+  rows.filter(row => row.sensor == name).map(row => Point { raw: row.raw, pressure: row.pressure })
+}
+
 pub fn Rack.add_run(edit self, run_csv: Str) {
+  // Each sensor gains the readings in the rows that name it, and no others.
+  claim if succeeds {
+    every name: Text {
+      @readings_of(name) == (old self).readings_of(name) + readings_in(rows_so_far(), name)
+    }
+  }
+
+  claim identical(@sensors, old @sensors)
+
   var is_empty = true
   for_each_row<RunRow>(run_csv, (row, _) => {
     @readings.get_or_insert(row.sensor, []).push(Point { raw: row.raw, pressure: row.pressure })
@@ -76,5 +116,12 @@ pub fn Rack.add_run(edit self, run_csv: Str) {
 
 // Returns the declared sensors in order, and then any others that have readings.
 pub fn Rack.names(self) -> List<Text> {
+  claim result.all_distinct(name => name)
+  claim every name: Text {
+    result.has(name) == (@sensors.has(name) or @readings.has(name))
+  }
+
+  claim @sensors.keys().is_prefix_of(result)
+
   @sensors.keys() + @readings.keys().filter(name => not @sensors.has(name))
 }

@@ -40,6 +40,14 @@ test "runs are joined by sensor, and undeclared names come last" {
   expect rack.names() == ["B", "A", "C"]
 }
 
+test "names that are nearly alike keep their own limits and readings" {
+  var rack = Rack.parse("{header}\na,0,1,0,1\nA,0,2,0,2\n\"A,1\",0,3,0,3\n")
+  rack.add_run("sensor,raw,pressure\n\"A,1\",3,3\nA,2,2\na,1,1\n A ,2,2\n")
+  expect rack.names() == ["a", "A", "A,1"]
+  expect rack.sensors.values().map(sensor => Int(sensor.max_raw)) == [1, 2, 3]
+  expect rack.readings.values() == [points([(3, 3)]), points([(2, 2), (2, 2)]), points([(1, 1)])]
+}
+
 test "a mistake in the sensors file says what and where" {
   expect problem_in_sensors("") == "it declares no sensors"
   expect problem_in_sensors("{header}\nA,0,9,0,9\nA,0,9,0,9\n") == "line 3: A is declared twice"
