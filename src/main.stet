@@ -18,6 +18,11 @@ claim before Gateway.activate(_, stored) { last Gateway.upload returned stored }
 
 claim never uses network except [Gateway.upload, Gateway.activate]
 
+// A dry run sends nothing.
+claim before Gateway.upload(_, _) {
+  any cli.read<Options>(_, _, _, _, _) returned options { not options.is_dry_run }
+}
+
 // Every request is made for a sensor of the rack that was read, so `calibrate`'s claims cover it.
 claim never uses network except [calibrate]
 claim before calibrate(loaded, _, _) { last read_rack returned found and identical(found, loaded) }
@@ -90,6 +95,32 @@ fn calibrate(loaded: Rack, name: Str, destination: Gateway?) -> Outcome {
     Gateway.upload never called and Gateway.activate never called
   }
 
+  // Each outcome says what really happened.
+  claim (result is :undeclared) == not loaded.sensors.has(name)
+  claim (result is :rejected(_)) == curves.fit failed _
+  claim if result is :rejected(reason) { curves.fit failed reason }
+  claim (result is :accepted(_)) == (destination is none and curves.fit returned _)
+  claim (result is :upload_failed(_)) == Gateway.upload failed _
+  claim if result is :activation_failed(:not_done(_), _) { Gateway.activate failed :not_done(_) }
+  claim Gateway.activate.calls.size <= 1
+  claim if result is :updated(_, table_id) | :activation_failed(_, table_id) {
+    last Gateway.upload returned stored and stored.id == table_id
+  }
+
+  claim if result is :accepted(summary) | :updated(summary, _) {
+    last curves.fit returned curve
+      and summary.breakpoint_count == curve.breakpoints.size
+      and summary.largest_error == curve.largest_error(loaded.readings_of(name))
+  }
+
+  // So does the word that the report gives it, which is always one that the totals count.
+  claim match report.status_of(result) {
+    :accepted => destination is none and curves.fit returned _
+    :updated => Gateway.activate returned _
+    :rejected => not loaded.sensors.has(name) or curves.fit failed _
+    :failed => destination is not none and curves.fit returned _ and not Gateway.activate returned _
+  }
+
   sensor = loaded.sensors.get(name) else return :undeclared
   readings = loaded.readings.get(name) else []
   curve = curves.fit(sensor, readings) catch rejection { return :rejected(rejection) }
@@ -105,12 +136,46 @@ fn calibrate(loaded: Rack, name: Str, destination: Gateway?) -> Outcome {
   :updated(summary, stored.id)
 }
 
+spec fn statuses_so_far() -> [Status] {
+  calibrate.calls.filter_map(call => call.result).map(outcome => report.status_of(outcome))
+}
+
 // Each line is printed as soon as it's known, since a large rack takes minutes.
 fn calibrate_all(loaded: Rack, destination: Gateway?) -> u8 {
+  // Each of the rack's names is calibrated once, in order.
+  claim before calibrate(_, name, _) { loaded.names().get(calibrate.calls.size) == name }
+  claim calibrate.calls.size == loaded.names().size
+
+  // The report is a line for each of those outcomes, and then their totals.
+  claim Console.print.calls.size == loaded.names().size + 1
+  claim before Console.print(text) {
+    if loaded.names().get(Console.print.calls.size) is some(name) {
+      last calibrate(_, calibrated, _) returned outcome
+        and calibrated == name
+        and report.is_line_for(text, name, outcome)
+    } else {
+      report.are_totals(text, statuses_so_far(), is_dry_run: destination is none)
+    }
+  }
+
+  claim report.is_exit_code(result, statuses_so_far())
+
+  // A push never exits with 0 while a sensor is left on its old table.
+  claim if result == 0 and destination is not none {
+    every calibrate(_, _, _) returned outcome { outcome is :updated(_, _) }
+  }
+
   names = loaded.names()
   name_width = names.map(name => name.char_count()).max() else 0
   var statuses = List<Status>()
-  for name in names {
+  for at, name in names {
+    invariant calibrate.calls.size == at and Console.print.calls.size == at
+    invariant statuses == statuses_so_far()
+    invariant every calibrate(_, _, _) returned outcome {
+      statuses.has(report.status_of(outcome))
+        and (destination is none or outcome is not :accepted(_))
+    }
+
     outcome = calibrate(loaded, name, destination)
     Console.print(report.line(name, name_width, outcome))
     statuses.push(report.status_of(outcome))
@@ -121,6 +186,8 @@ fn calibrate_all(loaded: Rack, destination: Gateway?) -> u8 {
 }
 
 fn main() -> u8 {
+  claim every calibrate_all(_, _) returned code { result == code }
+
   options = cli.read<Options>("calpush") catch e { return cli.report(e) }
   (destination, loaded) = (chosen_gateway(options), read_rack(options)) catch e {
     return io.report(2, "calpush: {e.message}")

@@ -27,12 +27,23 @@ pub table status_of(outcome: Outcome) -> Status {
 
 const max_quoted_bytes = 200
 
+pub spec fn is_line_for(text: [u8], name: Str, outcome: Outcome) -> Bool {
+  any width: Int { text == line(name, width, outcome) }
+}
+
 pub fn line(name: Str, name_width: Int, outcome: Outcome) -> Text {
+  claim not result.has('\n')
+  claim result.starts_with(
+    printf.replace_control_chars(name).pad_end(name_width) + "  " + status_of(outcome).name
+  )
+
   status = status_of(outcome).name.pad_end(8)
 
   // A name in a file, or a reply from the gateway, mustn't be able to forge a line or control the
   // terminal.
-  printf.replace_control_chars("{name.pad_end(name_width)}  {status}  {details(outcome)}")
+  safe_name = printf.replace_control_chars(name)
+  safe_details = printf.replace_control_chars(details(outcome))
+  "{safe_name.pad_end(name_width)}  {status}  {safe_details}"
 }
 
 fn details(outcome: Outcome) -> Text {
@@ -79,7 +90,24 @@ fn describe_answer(sent: web.SendResult) -> Text {
   "the gateway answered {response.status} ({explanation})"
 }
 
+pub spec fn are_totals(text: [u8], statuses: [Status], is_dry_run: Bool) -> Bool {
+  rejected = signed_decimal(statuses.count_of(:rejected)) + " rejected"
+  if is_dry_run {
+    text == signed_decimal(statuses.count_of(:accepted)) + " accepted, " + rejected
+  } else {
+    text
+      == signed_decimal(statuses.count_of(:updated))
+        + " updated, "
+        + rejected
+        + ", "
+        + signed_decimal(statuses.count_of(:failed))
+        + " failed"
+  }
+}
+
 pub fn totals(statuses: [Status], is_dry_run: Bool) -> Text {
+  claim are_totals(result, statuses, is_dry_run)
+
   shown: List<Status> = if is_dry_run {
     [:accepted, :rejected]
   } else {
@@ -87,6 +115,15 @@ pub fn totals(statuses: [Status], is_dry_run: Bool) -> Text {
   }
 
   shown.map(counted => "{statuses.count(status => status == counted)} {counted.name}").join(", ")
+}
+
+pub spec fn is_exit_code(code: u8, statuses: [Status]) -> Bool {
+  match code {
+    0 => every status in statuses { status is :accepted | :updated }
+    1 => statuses.has(:rejected) and not statuses.has(:failed)
+    3 => statuses.has(:failed)
+    else => false
+  }
 }
 
 pub fn exit_code(statuses: [Status]) -> u8 {

@@ -1,0 +1,13 @@
+test "a reply without the right receipt is explained" {
+  unconfirmed = "A  failed    unchanged, as the upload wasn't confirmed"
+  expect line("A", 1, :upload_failed(:no_receipt))
+    == "{unconfirmed}: the gateway's reply isn't a receipt"
+  expect line("A", 1, :upload_failed(:wrong_receipt))
+    == "{unconfirmed}: the gateway's receipt is for another sensor or file"
+}
+
+test "neither a name nor a table's id can forge a line" {
+  summary = FitSummary { breakpoint_count: 2, largest_error: 0 }
+  expect line("é\r", 3, :updated(summary, "t1\nB  updated"))
+    == "é\u{fffd}   updated   table t1\u{fffd}B  updated, 2 breakpoints, largest error 0"
+}
