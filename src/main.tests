@@ -8,6 +8,7 @@ import server/scenarios {
   Behavior, CommandResult, FakeResponse, PeerRequest, Peers, peer_address, run_command, set_peer,
   set_peer_behavior, start_command, wait, write_file,
 }
+import ./model { ModelRack }
 
 with scenarios
 
@@ -15,7 +16,10 @@ with scenarios
 
 data FakeTable { sensor: Text, file: Text }
 
+type Fault = refuses_upload | damages_file | refuses_activation | loses_activation_reply
+
 shared type FakeGateway {
+  faults: Map<Text, Fault> = Map(),       // by sensor
   tables: Map<Text, FakeTable> = Map(),   // by id
   active_files: Map<Text, Text> = Map(),  // by sensor
   arrivals: List<Moment> = [],
@@ -29,24 +33,33 @@ FakeGateway is Peers {
         uploaded = read_upload(request) catch e { panic("a malformed upload: {e}") }
         expect uploaded.sensor != "B"  // Its fit is rejected in every test.
 
+        fault = @faults.get(uploaded.sensor)
+        if fault == :refuses_upload { return FakeResponse { status: 422, body: "" } }
+        received = if fault == :damages_file { uploaded.file.trim() } else { uploaded.file }
+
         table_id = "t{@tables.size + 1}"
         @tables[table_id] = uploaded
         receipt = json.object()
           .put("table_id", table_id)
           .put("sensor", uploaded.sensor)
-          .put("sha256", codec.hex(sha256.sha256(uploaded.file)))
+          .put("sha256", codec.hex(sha256.sha256(received)))
         FakeResponse { status: 201, body: receipt.finish() }
       }
       ["POST", "activations"] => {
         stored = @tables.get(request.text_at("table_id")) else panic("it was never uploaded")
         expect stored.sensor == request.text_at("sensor")
+
+        fault = @faults.get(stored.sensor)
+        if fault == :refuses_activation { return FakeResponse { status: 409, body: "" } }
         @active_files[stored.sensor] = stored.file
-        FakeResponse { status: 204 }
+        FakeResponse { status: if fault == :loses_activation_reply { 0 } else { 204 } }
       }
       else => FakeResponse { status: 404 }
     }
   }
 }
+
+fn FakeGateway.set_fault(edit self, sensor: Str, fault: Fault) { @faults[sensor] = fault }
 
 with Peers = FakeGateway {}
 
@@ -289,5 +302,66 @@ test "two runs at once each activate the tables that they uploaded" {
     expect runs.all(run => run.stdout.ends_with("2 updated, 1 rejected, 0 failed\n"))
     expect Peers.active_files == Map.of_pairs([("A", file_for_a), ("C", file_for_c)])
     expect_uploads_confirmed_first()
+  })
+}
+
+// ## Generated racks
+
+// Returns a sensor's status and how the rest of its line begins, and checks what the gateway has.
+fn check_sensor(rack: ModelRack, name: model.Name, is_dry_run: Bool) -> (Text, Text) {
+  uploads = Peers.tables.entry_list().filter(entry => entry.value.sensor == name.name)
+  active_file = Peers.active_files.get(name.name)
+  fitted = rack.fit(name) catch rejection {
+    expect uploads.is_empty() and active_file is none
+    return ("rejected", rejection.reason)
+  }
+
+  if is_dry_run { return ("accepted", "{fitted.summary}\n") }
+
+  fault = Peers.faults.get(name.name)
+  expect uploads.map(entry => entry.value.file)
+    == if fault == :refuses_upload { [] } else { [fitted.file] }
+  expect active_file
+    == if fault is none | some(:loses_activation_reply) { fitted.file } else { none }
+  match fault {
+    none => ("updated", "table {uploads[0].key}, {fitted.summary}\n")
+    some(:refuses_upload | :damages_file) => ("failed", "unchanged, as the upload wasn't confirmed")
+    some(:refuses_activation) => ("failed", "unchanged, as table {uploads[0].key} wasn't activated")
+    some(:loses_activation_reply) => ("failed", "check the gateway, as table {uploads[0].key} may")
+  }
+}
+
+test "any rack's report, exit code and tables match a plain model" (
+  rack: ModelRack,
+  faults: List<(model.Name, Fault)>,
+) {
+  is_dry_run = each(true, false)
+  for (name, fault) in faults.first_items(2) { Peers.set_fault(name.name, fault) }
+  with_rack(() => {
+    write_file("sensors.csv", rack.sensors_file())
+    write_file("up.csv", rack.run_file(rack.first_run))
+    write_file("down.csv", rack.run_file(rack.second_run))
+    run = if is_dry_run { push("--dry-run sensors.csv up.csv down.csv") } else { push() }
+
+    names = rack.names()
+    lines = run.stdout.lines()
+    expect lines.size == names.size + 1 and run.stderr == ""
+    if is_dry_run { expect Peers.arrivals.is_empty() }
+
+    var counts = Map.of(["accepted", "updated", "rejected", "failed"], status => ("{status}", 0))
+    for at, name in names {
+      (status, details) = check_sensor(rack, name, is_dry_run)
+      expect "{lines[at]}\n".starts_with("{name.name}  {status.pad_end(8)}  {details}")
+      counts.increment(status)
+    }
+
+    expect lines[names.size]
+      == if is_dry_run {
+        "{counts["accepted"]} accepted, {counts["rejected"]} rejected"
+      } else {
+        "{counts["updated"]} updated, {counts["rejected"]} rejected, {counts["failed"]} failed"
+      }
+
+    expect run.exit_code == if counts["failed"] > 0 { 3 } else { min(counts["rejected"], 1) }
   })
 }

@@ -1,0 +1,109 @@
+// A small rack, and a slow, plain model of what should become of it. It shares no code with the
+// program. No dip is allowed, so a sound run has one breakpoint for each pressure that it recorded.
+
+// With few names and levels, readings often share a sensor and a pressure.
+pub type Name = p | q | r | s
+type Level = Int where -2 <= it <= 2
+
+// Each sensor has its own scale, so one that got another's limits or readings would stand out. The
+// pressures are in millionths.
+table Scale | raw_step: Int   | pressure_step: Int {
+  finest    | 4               | 1
+  ordinary  | 1000            | 2_500_000
+  widest    | 499_999_999_998 | 499_999_999_999_999_999
+}
+
+// The most noise takes the top level out of range, and ties two levels of the finest scale.
+type Noise = Int where 0 <= it <= 4
+
+data Row { name: Name, level: Level, noise: Noise }
+type Run = List<Row> where 1 <= it.size <= 12
+type Names = List<Name> where it.size >= 1
+
+pub data ModelRack { declared: Names, scales: [Scale; 4], first_run: Run, second_run: Run }
+
+data Reading { raw: Int, pressure: Int }
+
+fn ModelRack.reading(self, row: Row) -> Reading {
+  scale = @scales[Int(row.name)]
+  Reading { raw: row.level * scale.raw_step + row.noise, pressure: row.level * scale.pressure_step }
+}
+
+fn ModelRack.limits(self, name: Name) -> (Reading, Reading) {
+  (@reading(Row { name, level: -2, noise: 0 }), @reading(Row { name, level: 2, noise: 3 }))
+}
+
+fn written(millionths: Int) -> Text {
+  sign = if millionths < 0 { "-" } else { "" }
+  var digits = "{millionths.abs() / 1_000_000}.{(millionths.abs() % 1_000_000).zero_pad(6)}"
+  while digits.ends_with("0") { _ = digits.pop() }
+  "{sign}{digits.trim_suffix(".")}"
+}
+
+pub fn ModelRack.sensors_file(self) -> Text {
+  var file = "sensor,min_raw,max_raw,min_pressure,max_pressure\n"
+  for name in Set.of(@declared) {
+    (low, high) = @limits(name)
+    file.add("{name.name},{low.raw},{high.raw},{written(low.pressure)},{written(high.pressure)}\n")
+  }
+
+  file
+}
+
+pub fn ModelRack.run_file(self, run: Run) -> Text {
+  var file = "sensor,raw,pressure\n"
+  for row in run {
+    file.add("{row.name.name},{@reading(row).raw},{written(@reading(row).pressure)}\n")
+  }
+
+  file
+}
+
+// Returns the names in the order of the report.
+pub fn ModelRack.names(self) -> List<Name> {
+  Set.of(@declared + (@first_run + @second_run).map(row => row.name)).keys()
+}
+
+// `reason` is how the rest of the sensor's line begins.
+pub data Rejected { reason: Text }
+pub data Fitted { file: Text, summary: Text }
+
+pub fn ModelRack.fit(self, name: Name) -> Fitted {
+  if not @declared.has(name) { fail Rejected { reason: "it isn't in the sensors file" } }
+  rows = (@first_run + @second_run).filter(row => row.name == name)
+  readings = rows.map(row => @reading(row))
+  if readings.is_empty() { fail Rejected { reason: "it has no readings" } }
+  if readings.first_where(reading => reading.raw > @limits(name).1.raw) is some(stray) {
+    fail Rejected { reason: "pressure {written(stray.pressure)} at {stray.raw} counts is outside" }
+  }
+
+  if readings.any(a => readings.any(b => a.raw <= b.raw and a.pressure > b.pressure)) {
+    fail Rejected { reason: "it doubles back" }
+  }
+
+  breakpoints = Set.of(readings.map(reading => reading.pressure)).keys().sorted().map(pressure => {
+    same = readings.filter(reading => reading.pressure == pressure)
+    Reading { raw: nearest(same.sum(reading => reading.raw), same.size), pressure }
+  })
+
+  if breakpoints.size < 2 { fail Rejected { reason: "its readings don't rise" } }
+
+  var file = "raw,pressure\n", error = 0
+  for point in breakpoints { file.add("{point.raw},{written(point.pressure)}\n") }
+  for reading in readings {
+    error = max(error, (pressure_at(reading.raw, breakpoints) - reading.pressure).abs())
+  }
+
+  Fitted { file, summary: "{breakpoints.size} breakpoints, largest error {written(error)}" }
+}
+
+// A half rounds up.
+fn nearest(numerator: i128, denominator: i128) -> Int {
+  Int((2 * numerator + denominator).floor_div(2 * denominator))
+}
+
+fn pressure_at(raw: Int, breakpoints: [Reading]) -> Int {
+  low = breakpoints.last_where(point => point.raw <= raw) else return breakpoints[0].pressure
+  high = breakpoints.first_where(point => point.raw > raw) else return low.pressure
+  low.pressure + nearest(i128(high.pressure - low.pressure) * (raw - low.raw), high.raw - low.raw)
+}
