@@ -132,6 +132,7 @@ pub fn Gateway.upload(self, curve: Curve) -> StoredTable {
         json.spells(text, metadata)
           and describes(metadata, curve)
           and metadata.sha256 == codec.hex(sha256.sha256(file))
+          and metadata.sha256 == checksum(table_file(curve))  // as the receipt's has to be
       }
   }
 

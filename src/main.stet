@@ -18,6 +18,9 @@ claim before Gateway.activate(_, stored) { last Gateway.upload returned stored }
 
 claim never uses network except [Gateway.upload, Gateway.activate]
 
+// No request can skip its turn.
+claim never uses network except [Gateway.post]
+
 // A dry run sends nothing.
 claim before Gateway.upload(_, _) {
   any cli.read<Options>(_, _, _, _, _) returned options { not options.is_dry_run }
