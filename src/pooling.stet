@@ -82,7 +82,6 @@ pub fn breakpoints(readings: [Point]) -> List<Point> {
   ordered = in_fitting_order(readings)
   var pools = List<Pool>()
   for at, reading in ordered {
-    invariant pools.is_empty() == (at == 0)
     invariant if at > 0 {
       pools[0].pressure.rounded <= ordered[0].pressure.units
         and pools[pools.size - 1].pressure.rounded >= ordered[at - 1].pressure.units

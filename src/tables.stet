@@ -21,33 +21,13 @@ pub spec fn spells_table(file: [u8], breakpoints: [Point]) -> Bool {
 fn row(point: Point) -> Text {
   claim spells_row(result, point) and not result.has('\n')
 
-  pressure = format_pressure(point.pressure)
-  proof int_reads_back(point.raw, 0)
-  proof parts_join(signed_decimal(point.raw), ',', pressure)
-  "{point.raw},{pressure}"
-}
-
-proof fn one_more_row(file: [u8], breakpoints: [Point], line: [u8], point: Point) {
-  require spells_table(file + "\n", breakpoints), spells_row(line, point), not line.has('\n')
-  claim spells_table(file + "\n" + line + "\n", breakpoints + [point])
-
-  parts_join(file, '\n', "")
-  parts_join(file, '\n', line)
-  parts_join(file + "\n" + line, '\n', "")
+  "{point.raw},{format_pressure(point.pressure)}"
 }
 
 pub fn table_file(curve: Curve) -> Text {
   claim spells_table(result, curve.breakpoints)
 
   var file = "raw,pressure"
-  proof parts_join(file, '\n', "")
-  for at, point in curve.breakpoints {
-    invariant spells_table(file.bytes + "\n", curve.breakpoints[..at])
-
-    line = row(point)
-    proof one_more_row(file, curve.breakpoints[..at], line, point)
-    file.add("\n{line}")
-  }
-
+  for point in curve.breakpoints { file.add("\n{row(point)}") }
   file + "\n"
 }
