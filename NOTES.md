@@ -20,6 +20,7 @@
 4. A sensor is switched to a table only after the gateway has confirmed the upload of that table.
 5. A run never sends the gateway more requests in a second than it accepts, counting retries.
 6. The report lists every sensor once, and tells the truth about which table it's using.
+7. A sensor's table comes from its own limits and readings alone, and a sound run is never rejected.
 
 ## Other rules
 - Sensors are pushed one at a time, in the order of the sensors file. One that fails doesn't stop
@@ -35,4 +36,5 @@
   a failed or lost connection, a timeout, a 429, a 502, a 503 or a 504.
 - A repeated or unconfirmed upload may leave an inactive table on the gateway. Nothing removes it.
 - After Ctrl-C, SIGTERM or SIGHUP nothing more is sent. The report is finished, with the remaining
-  accepted sensors as failed, and the program ends by that signal.
+  accepted sensors as failed, and the program ends by that signal. If the report takes over 5 s
+  more, or a second Ctrl-C comes, it's cut short.

@@ -60,19 +60,52 @@ A fit is rejected if:
 Either request may be sent again, so the gateway has to allow repeats.
 
 ## What's proved, and what's only tested
-These are proved for every input:
+The following are proved for every input. The proofs take Stet's libraries, such as those for CSV,
+JSON, forms and HTTP, as given. They don't cover running out of memory, or a run that's killed.
+
+**The fit**
 - An accepted curve has at least two breakpoints. They strictly increase in counts, never decrease
   in pressure, and lie within the sensor's declared ranges.
-- Readings that double back are never accepted. A fit that's rejected for doubling back or for its
-  range names readings that really do so.
-- Only an accepted curve is uploaded.
-- A table is activated only after its upload got a receipt with that table's id, the sensor's name
-  and the checksum of the file.
-- A sensor's outcome is `updated` exactly when its activation succeeded, which takes a 200, 201 or
-  204.
+- Readings that double back, leave the declared ranges or all have one pressure are never accepted.
+- A sound run is always accepted. That's one that is in range, doesn't double back, and has more
+  pressure in every reading at its highest counts than in any at its lowest.
+- A fit that's rejected for doubling back or for its range names readings that really do so. It's
+  rejected for having no readings exactly when it has none.
+- It's rejected for not rising only if it ends no higher than it starts, and no two of its pressures
+  differ by more than twice the `allowed_dip`. By default, that means that they're all the same.
+- The largest error is the worst reading's distance from the curve, to the nearest millionth.
 
-These are only tested: reading the CSV files, that the breakpoints are the best fit (against the
-textbook formula), writing a curve into the table file and the form, working out the checksum,
-parsing a receipt, the request rate, retries, dry runs, Ctrl-C, and the report's text, including
-that `unchanged` is true when replies are lost. The gateways in the tests are fakes, and the program
-hasn't been run against a real one.
+That the breakpoints are the *best* fit is only tested, against the textbook formula and a model.
+
+**What's sent**
+- Only an accepted curve is uploaded, and a dry run sends nothing.
+- The curve that's uploaded under a name was fitted from the limits in that sensor's row, and the
+  readings in the rows that name it. Opening the right files and reading every row is only tested.
+- The table file reads back as exactly the curve's breakpoints, so the rules above hold of its text.
+  Every try at an upload sends a form with that file, its checksum, and its sensor's name and
+  limits.
+- A table is activated only after its upload got a 200 or 201, and a receipt with that table's id,
+  the sensor's name and the checksum of the file. Every try at the activation names that sensor and
+  that id.
+- Every try waits for a turn of its own. How far apart the turns are, and so the rate, is only
+  tested.
+
+These proofs stop where a request is handed to the HTTP client. The gateway's address and the names
+of the JSON fields are only tested.
+
+**The report**
+- It has exactly one line for each name that's declared or has readings, and then the totals. Each
+  of those lines begins with the name and its status.
+- A sensor is `updated` exactly when its activation got a 200, 201 or 204, and `rejected` exactly
+  when it's undeclared or its fit was rejected. Any other is `failed`, or `accepted` in a dry run.
+- The totals count those statuses, and an exit code of 0, 1 or 3 follows from them as in the table
+  above.
+
+The rest of each line's text is only tested, including that `unchanged` is true when replies are
+lost.
+
+**Also only tested** are the messages and the exit code for a mistake in an option or a file,
+retries, Ctrl-C, and that an accepted curve does go on to be uploaded. Generated racks run through
+the whole command, with a gateway that fails for some sensors, and are compared with a plain model
+(src/model.tests). The gateways in the tests are fakes, and the program hasn't been run against a
+real one.
