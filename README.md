@@ -61,7 +61,7 @@ Either request may be sent again, so the gateway has to allow repeats.
 
 ## What's proved, and what's only tested
 The following are proved for every input. The proofs take Stet's libraries, such as those for CSV,
-JSON, forms and HTTP, as given. They don't cover running out of memory, or a run that's killed.
+JSON, forms and HTTP, as given. They don't say that a run can't crash or run out of memory.
 
 **The fit**
 - An accepted curve has at least two breakpoints. They strictly increase in counts, never decrease
@@ -94,8 +94,8 @@ These proofs stop where a request is handed to the HTTP client. The gateway's ad
 of the JSON fields are only tested.
 
 **The report**
-- It has exactly one line for each name that's declared or has readings, and then the totals. Each
-  of those lines begins with the name and its status.
+- It has exactly one line for each name that's declared or has readings, and then the totals. A
+  sensor's line begins with the name and its status.
 - A sensor is `updated` exactly when its activation got a 200, 201 or 204, and `rejected` exactly
   when it's undeclared or its fit was rejected. Any other is `failed`, or `accepted` in a dry run.
 - The totals count those statuses, and an exit code of 0, 1 or 3 follows from them as in the table
