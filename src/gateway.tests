@@ -174,6 +174,25 @@ test "a gateway that asks for a wait gets it" {
   expect heard.size == 2 and heard[1].at_ms - heard[0].at_ms >= 7000
 }
 
+// Sends the start of a reply, and then ends the connection.
+fn break_off(start: Str) -> List<Step> { [test_peers.send(20, start), Step { action: :close }] }
+
+test "a gateway that asks for a wait gets it, even if its explanation breaks off" {
+  busy = break_off("HTTP/1.1 429 X\r\nretry-after: 7\r\ncontent-length: 9\r\n\r\nslow")
+  heard = against([busy, reply(201, receipt())], gateway => {
+    expect (gateway.upload(sample_curve()) catch _ { panic("it was confirmed") }) == sample_table()
+  })
+
+  expect heard.size == 2 and heard[1].at_ms - heard[0].at_ms >= 7000
+}
+
+test "an upload whose receipt breaks off is tried again" {
+  half_receipt = break_off("HTTP/1.1 201 X\r\ncontent-length: 99\r\n\r\n\{\"table_id\"")
+  _ = against([half_receipt, reply(201, receipt())], gateway => {
+    expect (gateway.upload(sample_curve()) catch _ { panic("it was confirmed") }) == sample_table()
+  })
+}
+
 test "a gateway that asks for hours doesn't hold up the run" {
   heard = against([reply_with_header(429, "retry-after: 7200")], gateway => {
     expect gateway.activate(sample_table()) fails :not_done(_)
