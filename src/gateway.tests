@@ -34,6 +34,9 @@ fn reply(status: Int, body: Str = "") -> List<Step> { response_steps(20, status,
 fn drop_connection() -> List<Step> { [Step { action: :reset }] }
 fn stay_silent() -> List<Step> { [] }
 
+// Sends the start of a reply, and then ends the connection.
+fn break_off(start: Str) -> List<Step> { [test_peers.send(20, start), Step { action: :close }] }
+
 data Heard { at_ms: Int, message: Text }
 
 // Answers each request with the next script, and with the last one once they've run out.
@@ -156,7 +159,10 @@ test "an upload that's refused isn't tried again" {
 }
 
 test "a refusal doesn't settle an earlier try that was lost" {
-  _ = against([each(drop_connection(), reply(504)), reply(each(409, 429))], gateway => {
+  lost =
+    each(drop_connection(), reply(504), break_off("HTTP/1.1 200 X\r\ncontent-length: 2\r\n\r\n"))
+  refusal = each(reply(409), reply(429), break_off("HTTP/1.1 409 X\r\ncontent-length: 2\r\n\r\n"))
+  _ = against([lost, refusal], gateway => {
     expect gateway.activate(sample_table()) fails :unknown(_)
   })
 }
@@ -174,9 +180,6 @@ test "a gateway that asks for a wait gets it" {
   expect heard.size == 2 and heard[1].at_ms - heard[0].at_ms >= 7000
 }
 
-// Sends the start of a reply, and then ends the connection.
-fn break_off(start: Str) -> List<Step> { [test_peers.send(20, start), Step { action: :close }] }
-
 test "a gateway that asks for a wait gets it, even if its explanation breaks off" {
   busy = break_off("HTTP/1.1 429 X\r\nretry-after: 7\r\ncontent-length: 9\r\n\r\nslow")
   heard = against([busy, reply(201, receipt())], gateway => {
@@ -190,6 +193,41 @@ test "an upload whose receipt breaks off is tried again" {
   half_receipt = break_off("HTTP/1.1 201 X\r\ncontent-length: 99\r\n\r\n\{\"table_id\"")
   _ = against([half_receipt, reply(201, receipt())], gateway => {
     expect (gateway.upload(sample_curve()) catch _ { panic("it was confirmed") }) == sample_table()
+  })
+}
+
+test "wherever a reply is cut, the request is tried again, after any wait that was asked for" {
+  status = each(200, 409, 429, 503)
+  ending = each([Step { action: :close }], [Step { after_ms: 20, action: :reset }], stay_silent())
+  asks_for_wait = status is 429 | 503
+  head = "HTTP/1.1 {status} X\r\n{if asks_for_wait { "retry-after: 30\r\n" } else { "" }}"
+    + "content-length: 2\r\n\r\n"
+  size = each(0..head.size + 2)
+
+  // A refusal is an answer once its headers have come, even without its explanation.
+  is_refused = status == 409 and size >= head.size
+  is_upload = each(true, false)
+  message = head + "ok"
+  cut_reply = [test_peers.send(20, message[..size])] + ending
+  heard = against([cut_reply, reply(201, receipt())], gateway => {
+    if is_upload {
+      stored: StoredTable? = gateway.upload(sample_curve()) catch _ { none }
+      expect stored == if is_refused { none } else { sample_table() }
+    } else if is_refused {
+      expect gateway.activate(sample_table()) fails :not_done(_)
+    } else {
+      gateway.activate(sample_table()) catch _ { panic("it was confirmed") }
+    }
+  })
+
+  expect heard.size == if is_refused { 1 } else { 2 }
+  if asks_for_wait and size >= head.size { expect heard[1].at_ms - heard[0].at_ms >= 30_000 }
+}
+
+test "an activation whose replies are all cut may have been done" {
+  message = "HTTP/1.1 200 X\r\ncontent-length: 2\r\n\r\nok"
+  _ = against([break_off(message[..each(0..message.size)])], gateway => {
+    expect gateway.activate(sample_table()) fails :unknown(_)
   })
 }
 
