@@ -49,7 +49,8 @@ fn Gateway.post(self, path: Url, body: web.Body) -> web.SendResult {
     }
   }
 
-  call = web.Request { method: "POST", body, effect: :repeatable }
+  // `truncate_body` keeps an error's status and Retry-After if its explanation breaks off.
+  call = web.Request { method: "POST", body, effect: :repeatable, truncate_body: true }
   web.with_retries(call, retry, () => @send_in_turn(path, call))
 }
 
@@ -62,7 +63,9 @@ fn Gateway.send_in_turn(self, path: Url, call: web.Request) -> web.SendResult {
   // The gateway counts a request when it arrives, which a slow connection can make long after its
   // turn. So the wait for the next turn starts from the answer.
   Turns.pause(max(@spacing, web.retry_wait(sent)))
-  sent
+
+  // Any other reply that breaks off is as good as lost, and so is worth another try.
+  if sent is :truncated(_, _) { :lost(:unusable_body) } else { sent }
 }
 
 data Metadata {
