@@ -4,6 +4,7 @@ import json { Json }
 import multipart
 import rate_limit
 import sha256
+import tasks
 import web
 import ./curves { Curve }
 import ./sensors { Counts, Pressure }
@@ -42,6 +43,11 @@ fn Gateway.post(self, path: Url, body: web.Body) -> web.SendResult {
       and web.Client.send.calls.size < rate_limit.wait_for_turn.calls.size
   }
 
+  // Every try first looks for a Ctrl-C, which busy code wouldn't have noticed.
+  claim before web.Client.send(_, _, _) {
+    last reason_to_stop returned none and web.Client.send.calls.size < reason_to_stop.calls.size
+  }
+
   // A response is always one that the gateway gave to one of the tries.
   claim if result is :response(response) {
     any web.Client.send(_, _, _) returned :response(given) {
@@ -66,6 +72,12 @@ fn Gateway.send_in_turn(self, path: Url, call: web.Request) -> web.SendResult {
 
   // Any other reply that breaks off is as good as lost, and so is worth another try.
   if sent is :truncated(_, _) { :lost(:unusable_body) } else { sent }
+}
+
+// A signal is only noticed during a wait. A mere yield ends before the cancel has been passed on.
+fn reason_to_stop() -> tasks.CancelReason? {
+  _ = tasks.sleep(1ms)
+  tasks.cancel_reason()
 }
 
 data Metadata {
