@@ -61,6 +61,8 @@ fn Gateway.post(self, path: Url, body: web.Body) -> web.SendResult {
 }
 
 fn Gateway.send_in_turn(self, path: Url, call: web.Request) -> web.SendResult {
+  // A turn that's already due takes no wait, so it wouldn't notice a signal.
+  if reason_to_stop() is some(reason) { return :not_sent(:no_turn(reason)) }
   rate_limit.wait_for_turn(Turns) catch reason { return :not_sent(:no_turn(reason)) }
 
   // With `:once`, the client doesn't send the request again by itself, out of turn.
