@@ -240,6 +240,14 @@ test "a large rack is pushed at nearly the rate, and never above it" {
   })
 }
 
+test "a run that follows straight after another doesn't exceed the rate" {
+  with_rack(() => {
+    write_large_rack(1)
+    for _ in 0..2 { expect push("many.csv run.csv").exit_code == 0 }
+    expect Peers.arrivals[2] - Peers.arrivals[0] > 1s
+  })
+}
+
 test "after Ctrl-C nothing more is sent, and the report is finished" {
   with_rack(() => {
     set_peer_behavior("gateway", Behavior { path: "/activations", delay: 5s })
