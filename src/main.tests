@@ -248,6 +248,37 @@ test "a run that follows straight after another doesn't exceed the rate" {
   })
 }
 
+type Rate = Int where 1 <= it <= 5
+type Millis = Int where 0 <= it <= 3000
+
+// A run is killed if it hasn't ended in time, and the next one starts after the gap.
+data TimedRun { time_allowed_ms: Millis, gap_ms: Millis }
+type TimedRuns = List<TimedRun> where 1 <= it.size <= 3
+
+test "however runs follow each other, the gateway never gets more than the rate" (
+  rate: Rate,
+  runs: TimedRuns,
+  fault: Fault?,
+) {
+  if fault is some(chosen) { Peers.set_fault("S0", chosen) }
+  with_rack(() => {
+    write_large_rack(2)
+    for run in runs {
+      process = start_command("--gateway {peer_address("gateway")} --rate {rate} many.csv run.csv")
+      if process.wait_for_exit(Duration.from_ms(run.time_allowed_ms)) is none {
+        process.signal(:kill)
+      }
+
+      wait(Duration.from_ms(run.gap_ms))
+    }
+
+    expect push("--rate {rate} many.csv run.csv").stdout.lines()[1].starts_with("S1  updated")
+
+    arrivals = Peers.arrivals
+    for i in rate..arrivals.size { expect arrivals[i] - arrivals[i - rate] > 1s }
+  })
+}
+
 test "after Ctrl-C nothing more is sent, and the report is finished" {
   with_rack(() => {
     set_peer_behavior("gateway", Behavior { path: "/activations", delay: 5s })
