@@ -9,8 +9,8 @@
   and falls up to that size are averaged out as noise.
 - **Is the declared range one of pressure or of raw counts?** Each sensor declares both. A reading
   outside either one rejects the sensor's fit. It isn't clamped or dropped.
-- **How many is "a few requests a second"?** Two, unless `--rate` says otherwise. Each run counts
-  only its own requests.
+- **How many is "a few requests a second"?** Two, unless `--rate` says otherwise. Runs that follow
+  each other keep to it, but two at the same time each send at that rate.
 
 ## Rules that must always hold
 1. In every accepted table, the breakpoints strictly increase in raw counts and never decrease in
@@ -31,7 +31,7 @@
 - Means are rounded to whole counts and to millionths of a pressure, and a half rounds up.
 - For the largest error, the curve is taken to be flat beyond its first and last breakpoints.
 - After each answer, the next request waits 1.1 s divided by the rate, or longer if the gateway's
-  Retry-After asks for that.
+  Retry-After asks for that. A run's first request waits too, in case another run has just ended.
 - A request is tried up to three times, for 10 s each and two minutes in all. It's tried again after
   a failed or lost connection, a timeout, a 429, a 502, a 503 or a 504.
 - A repeated or unconfirmed upload may leave an inactive table on the gateway. Nothing removes it.

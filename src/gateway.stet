@@ -22,7 +22,12 @@ pub locked port Turns = rate_limit.Limiter
 
 // Requests are spaced evenly, which also suits a gateway that allows no burst.
 pub fn limiter(rate: RequestsPerSecond) -> rate_limit.Limiter {
-  rate_limit.Limiter.new(rate_limit.WindowLimit { n: 1, per: spacing_for(rate) }, margin: 0s)
+  spacing = spacing_for(rate)
+  var turns = rate_limit.Limiter.new(rate_limit.WindowLimit { n: 1, per: spacing }, margin: 0s)
+
+  // Another run may only just have ended.
+  turns.pause(spacing)
+  turns
 }
 
 // The extra tenth allows for a gateway whose clock is coarse.
