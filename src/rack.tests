@@ -48,6 +48,12 @@ test "names that are nearly alike keep their own limits and readings" {
   expect rack.readings.values() == [points([(3, 3)]), points([(2, 2), (2, 2)]), points([(1, 1)])]
 }
 
+test "columns that are ignored may share a heading" {
+  var rack = Rack.parse("{header}\nA,0,9,0,9\n")
+  rack.add_run("sensor,raw,unit,pressure,unit\nA,1,counts,2,bar\n")
+  expect rack.readings.get("A") == points([(1, 2)])
+}
+
 test "a mistake in the sensors file says what and where" {
   expect problem_in_sensors("") == "it declares no sensors"
   expect problem_in_sensors("{header}\nA,0,9,0,9\nA,0,9,0,9\n") == "line 3: A is declared twice"
