@@ -54,6 +54,45 @@ test "columns that are ignored may share a heading" {
   expect rack.readings.get("A") == points([(1, 2)])
 }
 
+// With few headings, they're often repeated.
+table Heading | written: Str {
+  unit        | "unit"
+  loose_unit  | " Unit "
+  blank       | ""
+  space       | " "
+  awkward     | "a \"note\",\nor two"
+}
+
+data OtherColumn { position: u8, heading: Heading, cell: Text }
+
+fn with_columns(file: Str, columns: [OtherColumn]) -> Text {
+  var rows = csv.rows(file, ',')
+  for column in columns {
+    at = Int(column.position) % (rows[0].size + 1)
+    rows[0].insert(at, column.heading.written)
+    for edit row in rows[1..] { row.insert(at, column.cell) }
+  }
+
+  var writer = csv.Writer.for_programs(',')
+  for row in rows { writer.write_row(row) }
+  writer.take_text()
+}
+
+test "other columns change nothing, in either file" (columns: List<OtherColumn>) {
+  sensors_csv = "{header},allowed_dip\nA,1,9,2,8,0.5\n"
+  var rack = Rack.parse(with_columns(sensors_csv, columns))
+  rack.add_run(with_columns("sensor,raw,pressure\nA,1,2\nA,3,4\n", columns))
+  expect rack.sensors == Rack.parse(sensors_csv).sensors
+  expect rack.readings == Map.of_pairs([("A", points([(1, 2), (3, 4)]))])
+}
+
+test "a column that's used can't be repeated" {
+  repeated = "two columns have the same name, on line 1"
+  expect problem_in_run("sensor,raw,x,pressure,x,{each("sensor", "raw", " Pressure")}\n")
+    == repeated
+  expect problem_in_sensors("{header},allowed_dip,{each("min_raw", "allowed_dip")}\n") == repeated
+}
+
 test "a mistake in the sensors file says what and where" {
   expect problem_in_sensors("") == "it declares no sensors"
   expect problem_in_sensors("{header}\nA,0,9,0,9\nA,0,9,0,9\n") == "line 3: A is declared twice"
