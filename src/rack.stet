@@ -43,9 +43,32 @@ RunRow is csv.Csv
 
 const cell_options = csv.RecordOptions { allow_missing: ["allowed_dip"], trim_cells: true }
 
+fn column_name(heading: Str) -> Text { heading.trim().lower_ascii() }
+
+// The reader refuses a repeated heading unless it's empty, so this empties those of columns that
+// aren't used. It returns none if there are none, to save copying a large file.
+fn without_unused_repeats(text: Str, used: [Text]) -> Text? {
+  var header = csv.reader(text, ',')
+  if not header.next() { return none }
+
+  var seen = Set<Text>(), changes = List<csv.Change>()
+  for column, heading in header.row {
+    name = column_name(heading)
+    if heading.is_empty() or used.has(name) { continue }
+    if seen.has(name) { changes.push(:set(header.row_number, column, "")) }
+    seen.add(name)
+  }
+
+  if changes.is_empty() { return none }
+  csv.with_changes(text, csv.Writer.for_programs(','), changes) catch csv.MissingRow(_) {
+    panic("the header's row was just read")
+  }
+}
+
 fn for_each_row<T: csv.Csv + Owned, E>(text: Str, handle: fn(take T, Int) fails E) {
-  var reader = csv.named_reader(text, ',')
-  reader.rename_columns(name => name.trim().lower_ascii())
+  tidied = without_unused_repeats(text, csv.column_names<T>())
+  var reader = csv.named_reader(tidied else text, ',')
+  reader.rename_columns(heading => column_name(heading))
   while reader.next() { handle(reader.decode<T>(cell_options), reader.line) }
 }
 
