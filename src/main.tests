@@ -294,6 +294,17 @@ test "after Ctrl-C nothing more is sent, and the report is finished" {
   })
 }
 
+test "a sensor that's still waiting for its turn at Ctrl-C says so" {
+  with_rack(() => {
+    process = start_command("--gateway {peer_address("gateway")} sensors.csv up.csv down.csv")
+    wait(800ms)
+    process.signal(:int)
+    expect process.wait_for_exit(1s) == 130 and Peers.active_files.is_empty()
+    expect process.stdout().lines()[0]
+      == "A  failed    unchanged, as table t1 wasn't activated: not sent, as the run was interrupted"
+  })
+}
+
 fn expect_uploads_confirmed_first() {
   expect before Peers.respond(request) {
     request.route != ["POST", "activations"]

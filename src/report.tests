@@ -6,6 +6,11 @@ test "a reply without the right receipt is explained" {
     == "{unconfirmed}: the gateway's receipt is for another sensor or file"
 }
 
+test "a request that the gateway's Retry-After held back is explained" {
+  expect line("A", 1, :upload_failed(:not_confirmed(:not_sent(:no_turn(:timed_out)))))
+    .ends_with(": not sent, as the gateway asked for too long a pause")
+}
+
 test "neither a name nor a table's id can forge a line" {
   summary = FitSummary { breakpoint_count: 2, largest_error: 0 }
   expect line("é\r", 3, :updated(summary, "t1\nB  updated"))
