@@ -33,7 +33,9 @@
 - After each answer, the next request waits 1.1 s divided by the rate, or longer if the gateway's
   Retry-After asks for that. A run's first request waits too, in case another run has just ended.
 - A request is tried up to three times, for 10 s each and two minutes in all. It's tried again after
-  a failed or lost connection, a timeout, a 429, a 502, a 503 or a 504.
+  a failed or lost connection, a timeout, a 429, a 502, a 503 or a 504. A reply that breaks off
+  counts as lost, unless it's an error whose headers all arrived.
+- If the gateway asks for a pause of over two minutes, the remaining accepted sensors fail at once.
 - A repeated or unconfirmed upload may leave an inactive table on the gateway. Nothing removes it.
 - After Ctrl-C, SIGTERM or SIGHUP nothing more is sent. The report is finished, with the remaining
   accepted sensors as failed, and the program ends by that signal. If the report takes over 5 s

@@ -83,7 +83,16 @@ fn describe_upload(failure: UploadFailure) -> Text {
 }
 
 fn describe_answer(sent: web.SendResult) -> Text {
-  :response(response) = sent else return sent.describe()
+  match sent {
+    :response(response) => describe_response(response)
+    // For these, the library's words are about a setting of its own.
+    :not_sent(:no_turn(:timed_out)) => "not sent, as the gateway asked for too long a pause"
+    :not_sent(:no_turn(_)) => "not sent, as the run was interrupted"
+    else => sent.describe()
+  }
+}
+
+fn describe_response(response: web.Response) -> Text {
   body = response.lossy_text()
   explanation = body.trim().first_bytes(max_quoted_bytes)
   if explanation.is_empty() { return "the gateway answered {response.status}" }
