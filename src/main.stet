@@ -191,6 +191,15 @@ fn calibrate_all(loaded: Rack, destination: Gateway?) -> u8 {
 fn main() -> u8 {
   claim every calibrate_all(_, _) returned code { result == code }
 
+  // Sound options and files always lead to a report.
+  claim if chosen_gateway returned _ and read_rack returned _ { calibrate_all.calls.size == 1 }
+
+  // Nothing but --dry-run makes a run a dry one.
+  claim before calibrate_all(_, destination) {
+    last cli.read<Options>(_, _, _, _, _) returned options
+      and (destination is none) == options.is_dry_run
+  }
+
   options = cli.read<Options>("calpush") catch e { return cli.report(e) }
   (destination, loaded) = (chosen_gateway(options), read_rack(options)) catch e {
     return io.report(2, "calpush: {e.message}")
