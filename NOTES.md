@@ -2,11 +2,21 @@
 
 ## Open questions about the spec
 - **What is the gateway's API?** SPEC.md gives none, so the program defines a small one, with no
-  sign-in and no limit on a table's size. Compare it with the real gateway's before first use.
+  sign-in and no limit on a table's size. A sweep of 200,000 readings can give a 3 MB table, which
+  has to be confirmed in 10 s. Compare it with the real gateway's before first use.
 - **When does a curve that "only rises" double back?** A rising curve can be forced through any run,
   which would hide a broken sensor. So a fit is rejected if the pressure falls as the raw counts
   rise or stay the same. By default any fall is too much. A sensor may declare an `allowed_dip`,
   and falls up to that size are averaged out as noise.
+- **Should a rising but implausible fit be rejected?** Today it's accepted and activated, since
+  SPEC.md sets no minimum span and no limit on the largest error. That includes a dead sensor that
+  moves one count over its whole range, and a run at one set pressure whose noise happens to rise.
+  Each sensor could declare such limits.
+- **Should a run file that may be damaged be refused?** Two kinds are valid CSV, so today they're
+  read without a warning. One that's cut off inside its last number, as `A,3686,1` for `A,3686,10`,
+  can give a wrong table. A lone `"` in an ignored column, such as a ditto mark, hides every row up
+  to the next one. Requiring a final line break, and cells of one line, would catch both, but would
+  refuse some sound files.
 - **Is the declared range one of pressure or of raw counts?** Each sensor declares both. A reading
   outside either one rejects the sensor's fit. It isn't clamped or dropped.
 - **How many is "a few requests a second"?** Two, unless `--rate` says otherwise. Runs that follow
@@ -39,4 +49,6 @@
 - A repeated or unconfirmed upload may leave an inactive table on the gateway. Nothing removes it.
 - After Ctrl-C, SIGTERM or SIGHUP nothing more is sent. The report is finished, with the remaining
   accepted sensors as failed, and the program ends by that signal. If the report takes over 5 s
-  more, or a second Ctrl-C comes, it's cut short.
+  more, or a second Ctrl-C comes, it's cut short. The remaining sensors are still fitted, so 5 s is
+  enough for about 25 million readings. While the files are still being read, there's no report.
+- If the report can't be written, as on a full disk, the push carries on, and the exit code is 101.

@@ -29,9 +29,9 @@ safe to run the command again.
 | 3 | Some failed |
 
 ## The files
-Give one sensors file, and one or more run files. They're CSV with a header, and other columns are
-ignored. Counts are whole numbers. Pressures have up to six decimal places, in the unit that the
-gateway expects for that sensor.
+Give one sensors file, and one or more run files. They're CSV in UTF-8 with a header, and other
+columns are ignored. Counts are whole numbers. Pressures have up to six decimal places, in the unit
+that the gateway expects for that sensor.
 
 - **Sensors:** `sensor,min_raw,max_raw,min_pressure,max_pressure`, and optionally `allowed_dip`.
 - **Runs:** `sensor,raw,pressure`, with the readings in any order.
@@ -94,15 +94,16 @@ These proofs stop where a request is handed to the HTTP client. The gateway's ad
 of the JSON fields are only tested.
 
 **The report**
-- It has exactly one line for each name that's declared or has readings, and then the totals. A
-  sensor's line begins with the name and its status.
-- A sensor is `updated` exactly when its activation got a 200, 201 or 204, and `rejected` exactly
-  when it's undeclared or its fit was rejected. Any other is `failed`, or `accepted` in a dry run.
+- Once the options and files have been accepted, there's a report. It has exactly one line for each
+  name that's declared or has readings, and then the totals. A sensor's line begins with the name
+  and its status.
+- A sensor is `updated` only if its activation got a 200, 201 or 204. It's `rejected` exactly when
+  it's undeclared or its fit was rejected. Any other is `failed`, or `accepted` with `--dry-run`.
 - The totals count those statuses, and an exit code of 0, 1 or 3 follows from them as in the table
   above.
 
 The rest of each line's text is only tested, including that `unchanged` is true when replies are
-lost.
+lost. So is that a confirmed activation is never reported as `failed`.
 
 **Also only tested** are the messages and the exit code for a mistake in an option or a file,
 retries, Ctrl-C, and that an accepted curve does go on to be uploaded. Generated racks run through
