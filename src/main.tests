@@ -170,6 +170,57 @@ test "a mistake in any file stops the run" {
   })
 }
 
+const two_sensors = "{header}\nA,0,4095,0,10\nB,0,4095,0,10\n"
+
+// Pushes these files, and expects exit code 2, no report and no request. Returns the message.
+fn refusal_of(sensors_csv: Str, first_run: Str, second_run: [u8]? = none) -> Text {
+  var message = ""
+  with_rack(() => {
+    write_file("sensors.csv", sensors_csv)
+    write_file("first.csv", first_run)
+    if second_run is some(contents) { write_file("second.csv", contents) }
+    run = push("sensors.csv first.csv{if second_run is none { "" } else { " second.csv" }}")
+    expect run.exit_code == 2 and run.stdout == "" and Peers.arrivals.is_empty()
+    message = run.stderr
+  })
+
+  message
+}
+
+const stray_quote = "a cell holds a line break, so look for a stray quote"
+
+test "ditto marks can't give a sensor another's reading" {
+  run_csv = "sensor,note,raw,pressure\nA,up,410,0\nB,up,400,0\nA,\",3686,10\nB,\",3000,10\n"
+  expect refusal_of(two_sensors, run_csv) == "calpush: \"first.csv\": line 4: {stray_quote}\n"
+}
+
+test "ditto marks can't give a sensor another's limits" {
+  sensors_csv = "sensor,note,min_raw,max_raw,min_pressure,max_pressure\n"
+    + "A,\",0,4095,0,10\nB,\",0,65535,0,100\n"
+  expect refusal_of(sensors_csv, "{columns}\nA,410,0\nA,5000,60\n")
+    == "calpush: \"sensors.csv\": line 2: {stray_quote}\n"
+}
+
+test "quoted cells on one line are read, and the sensors file needs no final line break" {
+  with_rack(() => {
+    write_file("sensors.csv", two_sensors.trim_end())
+    write_file(
+      "run.csv",
+      "{columns},note\r\nA,410,0,\"1/4\"\" port, left\"\r\nA,3686,10,\"\"\"\"\r\n\r\n"
+        + "B,400,0,\"\"\"\"\r\n\"B\",3700,10,\r\n",
+    )
+
+    expect run_command("--dry-run sensors.csv run.csv") == CommandResult {
+      stdout: """
+        A  accepted  2 breakpoints, largest error 0
+        B  accepted  2 breakpoints, largest error 0
+        2 accepted, 0 rejected
+
+        """,
+    }
+  })
+}
+
 test "the gateway's address is required, and has to be a URL" {
   with_rack(() => {
     expect run_command("sensors.csv up.csv")
