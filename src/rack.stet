@@ -72,6 +72,13 @@ fn for_each_row<T: csv.Csv + Owned, E>(text: Str, handle: fn(take T, Int) fails 
   while reader.next() { handle(reader.decode<T>(cell_options), reader.line) }
 }
 
+// No row that was read, even a header, has another line hidden in one of its cells.
+spec fn rows_are_single_lines() -> Bool {
+  every csv.Reader.next(reader) returned has_row {
+    not has_row or every cell in reader.row { not cell.has('\n') and not cell.has('\r') }
+  }
+}
+
 spec fn declares(row: SensorRow, sensor: Sensor) -> Bool {
   sensor.name == row.sensor
     and (sensor.min_raw, sensor.max_raw) == (row.min_raw, row.max_raw)
@@ -92,6 +99,7 @@ pub fn Rack.parse(sensors_csv: Str) -> Rack {
   }
 
   claim if succeeds { result.readings.is_empty() }
+  claim if succeeds { rows_are_single_lines() }
 
   var sensors = Map<Text, Sensor>()
   for_each_row<SensorRow>(sensors_csv, (row, line) => {
@@ -127,6 +135,7 @@ pub fn Rack.add_run(edit self, run_csv: Str) {
   }
 
   claim identical(@sensors, old @sensors)
+  claim if succeeds { rows_are_single_lines() }
 
   var is_empty = true
   for_each_row<RunRow>(run_csv, (row, _) => {

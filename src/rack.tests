@@ -86,6 +86,71 @@ test "other columns change nothing, in either file" (columns: List<OtherColumn>)
   expect rack.readings == Map.of_pairs([("A", points([(1, 2), (3, 4)]))])
 }
 
+// A note as it's typed in a file. As a heading, `plain` repeats the one beside it.
+table Note | typed: Str         | ends_on_its_line: Bool {
+  plain    | "note"             | true
+  blank    | ""                 | true
+  quoted   | `"1/4"" port, up"` | true
+  ditto    | `"`                | false
+  with_lf  | "\"note\n\""       | false
+  with_cr  | "\"up\rdown\""     | false
+}
+
+// A line has two ignored columns, and its note is in one of them.
+data NotedLine { note: Note, is_note_first: Bool, follows_blank_line: Bool }
+type NotedLines = List<NotedLine> where it.size >= 2
+
+// Also returns the number of the first line whose note runs past its end.
+fn with_notes(rows: [Text], lines: [NotedLine], ending: Str) -> (Text, Int?) {
+  var file = "", first_broken: Int? = none
+  for at, line in lines {
+    if line.follows_blank_line { file.add(ending) }
+    if first_broken is none and not line.note.ends_on_its_line {
+      first_broken = file.count("\n") + 1
+    }
+
+    (first, last) = if line.is_note_first {
+      (line.note.typed, "note")
+    } else {
+      ("note", line.note.typed)
+    }
+
+    file.add("{first},{rows[at]},{last}{ending}")
+  }
+
+  (file, first_broken)
+}
+
+fn stray_quote_on(line: Int) -> Text {
+  "line {line}: a cell holds a line break, so look for a stray quote"
+}
+
+test "each line of a run gives a reading, or the first that runs on is named" (lines: NotedLines) {
+  rows = List.filled_by(lines.size, at => if at == 0 { "sensor,raw,pressure" } else { "A,{at},1" })
+  (file, first_broken) = with_notes(rows, lines, each("\n", "\r\n"))
+  if first_broken is some(line) {
+    expect problem_in_run(file) == stray_quote_on(line)
+    return
+  }
+
+  var rack = Rack.parse("{header}\nA,0,9,0,9\n")
+  rack.add_run(file)
+  expect rack.readings["A"]
+    == List.filled_by(lines.size - 1, at => Point { raw: at + 1, pressure: 1 })
+}
+
+test "each line declares a sensor, or the first that runs on is named" (lines: NotedLines) {
+  rows = List.filled_by(lines.size, at => if at == 0 { header } else { "S{at},0,{at},0,9" })
+  (file, first_broken) = with_notes(rows, lines, each("\n", "\r\n"))
+  if first_broken is some(line) {
+    expect problem_in_sensors(file) == stray_quote_on(line)
+    return
+  }
+
+  expect Rack.parse(file).sensors.map((name, sensor) => "{name} {sensor.max_raw}")
+    == List.filled_by(lines.size - 1, at => "S{at + 1} {at + 1}")
+}
+
 test "a column that's used can't be repeated" {
   repeated = "two columns have the same name, on line 1"
   expect problem_in_run("sensor,raw,x,pressure,x,{each("sensor", "raw", " Pressure")}\n")
