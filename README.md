@@ -36,6 +36,10 @@ that the gateway expects for that sensor.
 - **Sensors:** `sensor,min_raw,max_raw,min_pressure,max_pressure`, and optionally `allowed_dip`.
 - **Runs:** `sensor,raw,pressure`, with the readings in any order.
 
+Either kind of file is refused if any cell holds a line break, even in the header or an ignored
+column, since a lone `"`, such as a ditto mark, would hide the rows after it. The message gives the
+line on which that cell's row begins. Quoted cells on one line are fine.
+
 ## The fit
 A sensor's readings from all runs are sorted by counts. Neighbors that don't rise, such as repeated
 readings at one pressure, are pooled, and each pool becomes a breakpoint at its mean (centered

@@ -140,7 +140,7 @@ test "a dry run fits each sensor to all of its runs, and sends nothing" {
 
 test "every other rejection gives its reason" {
   with_rack(() => {
-    write_file("odd.csv", "{columns}\nA,0,0\nA,900,10.5\nB,1,1\n\"D\nE\",1,1\n")
+    write_file("odd.csv", "{columns}\nA,0,0\nA,900,10.5\nB,1,1\nD\u{1b}E,1,1\n")
     expect run_command("--dry-run sensors.csv odd.csv") == CommandResult {
       exit_code: 1,
       stdout: """

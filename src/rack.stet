@@ -11,7 +11,11 @@ pub type Rack {
 
 pub spec fn Rack.readings_of(self, name: Str) -> [Point] { @readings.get(name) else [] }
 
-pub type InvalidFile = no_sensors | no_readings | declared_twice(name: Text, line: Int)
+pub type InvalidFile =
+  | no_sensors
+  | no_readings
+  | declared_twice(name: Text, line: Int)
+  | line_break_in_cell(line: Int)
 
 pub InvalidFile is Shown {
   fn text(self) -> LogLine {
@@ -19,6 +23,8 @@ pub InvalidFile is Shown {
       :no_sensors => "it declares no sensors"
       :no_readings => "it has no readings"
       :declared_twice(name, line) => "line {line}: {name} is declared twice"
+      :line_break_in_cell(line) =>
+        "line {line}: a cell holds a line break, so look for a stray quote"
     }
   }
 }
@@ -45,11 +51,38 @@ const cell_options = csv.RecordOptions { allow_missing: ["allowed_dip"], trim_ce
 
 fn column_name(heading: Str) -> Text { heading.trim().lower_ascii() }
 
+const line_breaks = ascii_set("\r\n")
+
+// CSV allows a line break in a cell, but then two ditto marks hide all the rows between them.
+fn next_row(edit reader: csv.Reader) -> Bool {
+  if not reader.next() { return false }
+  if reader.row.any(cell => cell.find_in(line_breaks) is not none) {
+    fail InvalidFile.line_break_in_cell(reader.line)
+  }
+
+  true
+}
+
+// Returns the first line, up to `last_line`, that ends inside a quoted cell.
+fn find_open_quote(text: Str, last_line: Int) -> Int? {
+  var number = 0
+  for line in text.split('\n') {
+    number += 1
+    if number > last_line { break }
+    if not line.has('"') { continue }
+    _ = csv.rows(line.cut('\r').0, ',') catch e {
+      if e.kind is :unclosed_quote { return number }
+    }
+  }
+
+  none
+}
+
 // The reader refuses a repeated heading unless it's empty, so this empties those of columns that
 // aren't used. It returns none if there are none, to save copying a large file.
 fn without_unused_repeats(text: Str, used: [Text]) -> Text? {
   var header = csv.reader(text, ',')
-  if not header.next() { return none }
+  if not next_row(edit header) { return none }
 
   var seen = Set<Text>(), changes = List<csv.Change>()
   for column, heading in header.row {
@@ -66,10 +99,16 @@ fn without_unused_repeats(text: Str, used: [Text]) -> Text? {
 }
 
 fn for_each_row<T: csv.Csv + Owned, E>(text: Str, handle: fn(take T, Int) fails E) {
-  tidied = without_unused_repeats(text, csv.column_names<T>())
-  var reader = csv.named_reader(tidied else text, ',')
-  reader.rename_columns(heading => column_name(heading))
-  while reader.next() { handle(reader.decode<T>(cell_options), reader.line) }
+  {
+    tidied = without_unused_repeats(text, csv.column_names<T>())
+    var reader = csv.named_reader(tidied else text, ',')
+    reader.rename_columns(heading => column_name(heading))
+    while next_row(edit reader) { handle(reader.decode<T>(cell_options), reader.line) }
+  } catch csv.ParseError(problem) {
+    // A stray quote can also spoil its row, and then the reader's complaint points elsewhere.
+    line = find_open_quote(text, problem.line) else fail problem
+    fail InvalidFile.line_break_in_cell(line)
+  }
 }
 
 // No row that was read, even a header, has another line hidden in one of its cells.

@@ -60,7 +60,7 @@ table Heading | written: Str {
   loose_unit  | " Unit "
   blank       | ""
   space       | " "
-  awkward     | "a \"note\",\nor two"
+  awkward     | "a \"note\", or two"
 }
 
 data OtherColumn { position: u8, heading: Heading, cell: Text }
@@ -78,10 +78,18 @@ fn with_columns(file: Str, columns: [OtherColumn]) -> Text {
   writer.take_text()
 }
 
-test "other columns change nothing, in either file" (columns: List<OtherColumn>) {
+test "other columns of one line change nothing, in either file" (columns: List<OtherColumn>) {
   sensors_csv = "{header},allowed_dip\nA,1,9,2,8,0.5\n"
-  var rack = Rack.parse(with_columns(sensors_csv, columns))
-  rack.add_run(with_columns("sensor,raw,pressure\nA,1,2\nA,3,4\n", columns))
+  wide_sensors = with_columns(sensors_csv, columns)
+  wide_run = with_columns("sensor,raw,pressure\nA,1,2\nA,3,4\n", columns)
+  if columns.any(column => column.cell.has('\n') or column.cell.has('\r')) {
+    expect problem_in_sensors(wide_sensors) == stray_quote_on(2)
+    expect problem_in_run(wide_run) == stray_quote_on(2)
+    return
+  }
+
+  var rack = Rack.parse(wide_sensors)
+  rack.add_run(wide_run)
   expect rack.sensors == Rack.parse(sensors_csv).sensors
   expect rack.readings == Map.of_pairs([("A", points([(1, 2), (3, 4)]))])
 }
@@ -149,6 +157,15 @@ test "each line declares a sensor, or the first that runs on is named" (lines: N
 
   expect Rack.parse(file).sensors.map((name, sensor) => "{name} {sensor.max_raw}")
     == List.filled_by(lines.size - 1, at => "S{at + 1} {at + 1}")
+}
+
+test "a heading of two lines is refused, even if it's a repeat" {
+  expect problem_in_run("\nsensor,raw,pressure,unit,\"unit\n\"\nA,1,1,,\n") == stray_quote_on(2)
+}
+
+test "a mistake that comes before a stray quote keeps its own message" {
+  expect problem_in_run("sensor,raw,pressure\n\"A\",1\nA,1,\"\n")
+    == "a row has a different number of cells than the header, on line 2"
 }
 
 test "a column that's used can't be repeated" {
