@@ -201,6 +201,13 @@ test "ditto marks can't give a sensor another's limits" {
     == "calpush: \"sensors.csv\": line 2: {stray_quote}\n"
 }
 
+const cut_off = "it may be cut off in the middle of a line; if it's complete, add a line break"
+
+test "a run file that's cut off in its last number stops every sensor's push" {
+  expect refusal_of(two_sensors, "{columns}\nB,400,0\nB,3700,10\n", "{columns}\nA,410,0\nA,3686,1")
+    == "calpush: \"second.csv\": {cut_off}\n"
+}
+
 test "quoted cells on one line are read, and the sensors file needs no final line break" {
   with_rack(() => {
     write_file("sensors.csv", two_sensors.trim_end())
