@@ -56,6 +56,9 @@ fn read_rack(options: Options) -> Rack {
     Rack.add_run.calls.size == options.run_files.size and Rack.add_run never failed
   }
 
+  // Nothing is sent without a rack, and no run in one ends in the middle of a line.
+  claim every Rack.add_run(_, run_csv) returned _ { run_csv.ends_with("\n") }
+
   var loaded = parse_file(options.sensors_file, text => Rack.parse(text))
   for file in options.run_files { parse_file(file, text => loaded.add_run(text)) }
   loaded

@@ -208,6 +208,26 @@ test "a run file that's cut off in its last number stops every sensor's push" {
     == "calpush: \"second.csv\": {cut_off}\n"
 }
 
+test "wherever a run file is cut in a line, it's said to be cut off, and nothing is sent" {
+  ending = each("\n", "\r\n")
+  whole = "\u{feff}note,{columns}{ending}\"20 °C\",A,410,0{ending}{ending},A,3686,10.0{ending}"
+  start = whole.bytes[..each(0..whole.size)]
+  if start.ends_with("\n") { return }  // Such a cut can't be noticed.
+  expect refusal_of(two_sensors, "{columns}\nB,400,0\nB,3700,10\n", start)
+    == "calpush: \"second.csv\": {cut_off}\n"
+}
+
+test "a file that isn't UTF-8 isn't mistaken for one that's cut off" {
+  utf16: List<u8> = [0xff, 0xfe, 'A', 0, '\n', 0]
+  expect refusal_of(two_sensors, "{columns}\nA,0,0\n", utf16)
+    == "calpush: \"second.csv\": it isn't UTF-8 text\n"
+  with_rack(() => {
+    write_file("sensors.csv", utf16)
+    expect push()
+      == CommandResult { exit_code: 2, stderr: "calpush: \"sensors.csv\": it isn't UTF-8 text\n" }
+  })
+}
+
 test "quoted cells on one line are read, and the sensors file needs no final line break" {
   with_rack(() => {
     write_file("sensors.csv", two_sensors.trim_end())
