@@ -12,8 +12,6 @@
   SPEC.md sets no minimum span and no limit on the largest error. That includes a dead sensor that
   moves one count over its whole range, and a run at one set pressure whose noise happens to rise.
   Each sensor could declare such limits.
-- **Should a run file that may be cut off be refused?** One that's cut off inside its last number,
-  as `A,3686,1` for `A,3686,10`, is valid CSV and can give a wrong table.
 - **Is the declared range one of pressure or of raw counts?** Each sensor declares both. A reading
   outside either one rejects the sensor's fit. It isn't clamped or dropped.
 - **How many is "a few requests a second"?** Two, unless `--rate` says otherwise. Runs that follow
@@ -30,6 +28,7 @@
 7. A sensor's table comes from its own limits and readings alone, and a sound run is never rejected.
 8. Each reading and each sensor's limits come from a single line of a file, and no line is hidden
    inside another's cell.
+9. Nothing is sent if any run file ends in the middle of a line.
 
 ## Other rules
 - Sensors are pushed one at a time, in the order of the sensors file. One that fails doesn't stop
@@ -39,6 +38,8 @@
   its maximum, a file with no rows, and a number beyond ±10^12.
 - In a cell, a CR counts as a line break, as an LF does. A quote that's never closed is reported as
   a stray quote too.
+- A run file that's empty, or stops between a CR and its LF, is reported as possibly cut off. One
+  that's also in the wrong encoding is reported as not UTF-8.
 - Means are rounded to whole counts and to millionths of a pressure, and a half rounds up.
 - For the largest error, the curve is taken to be flat beyond its first and last breakpoints.
 - After each answer, the next request waits 1.1 s divided by the rate, or longer if the gateway's

@@ -40,6 +40,10 @@ Either kind of file is refused if any cell holds a line break, even in the heade
 column, since a lone `"`, such as a ditto mark, would hide the rows after it. The message gives the
 line on which that cell's row begins. Quoted cells on one line are fine.
 
+A run file has to end with a line break, or it's refused as possibly cut off. If it's complete, add
+one. **A file that's cut exactly at a line's end can't be noticed.** The sensors file needs no final
+line break.
+
 ## The fit
 A sensor's readings from all runs are sorted by counts. Neighbors that don't rise, such as repeated
 readings at one pressure, are pooled, and each pool becomes a breakpoint at its mean (centered

@@ -58,15 +58,16 @@ fn read_rack(options: Options) -> Rack {
 
   // Nothing is sent without a rack, and no run in one ends in the middle of a line.
   claim every Rack.add_run(_, run_csv) returned _ { run_csv.ends_with("\n") }
+  claim before Rack.add_run(_, run_csv) { last io.read returned contents and contents == run_csv }
 
-  var loaded = parse_file(options.sensors_file, text => Rack.parse(text))
-  for file in options.run_files { parse_file(file, text => loaded.add_run(text)) }
+  var loaded = parse_file(options.sensors_file, contents => Rack.parse(contents))
+  for file in options.run_files { parse_file(file, contents => loaded.add_run(contents)) }
   loaded
 }
 
-fn parse_file<T: Owned, E: Shown>(file: cli.File, parse: fn(Str) -> T fails E) -> T {
-  text = io.read_text(file.path()) catch e { fail BadInput { message: "{e}" } }
-  parse(text) catch e {
+fn parse_file<T: Owned, E: Shown>(file: cli.File, parse: fn([u8]) -> T fails E) -> T {
+  contents = io.read(file.path()) catch e { fail BadInput { message: "{e}" } }
+  parse(contents) catch e {
     fail BadInput { message: "{file.path()}: {system.unquoted_line("{e}")}" }
   }
 }

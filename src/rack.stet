@@ -12,6 +12,8 @@ pub type Rack {
 pub spec fn Rack.readings_of(self, name: Str) -> [Point] { @readings.get(name) else [] }
 
 pub type InvalidFile =
+  | not_utf8
+  | cut_off
   | no_sensors
   | no_readings
   | declared_twice(name: Text, line: Int)
@@ -20,6 +22,8 @@ pub type InvalidFile =
 pub InvalidFile is Shown {
   fn text(self) -> LogLine {
     match self {
+      :not_utf8 => "it isn't UTF-8 text"
+      :cut_off => "it may be cut off in the middle of a line; if it's complete, add a line break"
       :no_sensors => "it declares no sensors"
       :no_readings => "it has no readings"
       :declared_twice(name, line) => "line {line}: {name} is declared twice"
@@ -125,7 +129,7 @@ spec fn declares(row: SensorRow, sensor: Sensor) -> Bool {
     and sensor.allowed_dip == (row.allowed_dip else 0)
 }
 
-pub fn Rack.parse(sensors_csv: Str) -> Rack {
+pub fn Rack.parse(sensors_csv: [u8]) -> Rack {
   // Each row gives one sensor its limits, and there are no other sensors.
   claim if succeeds {
     every csv.Reader.decode<SensorRow>(_, _) returned row {
@@ -140,8 +144,9 @@ pub fn Rack.parse(sensors_csv: Str) -> Rack {
   claim if succeeds { result.readings.is_empty() }
   claim if succeeds { rows_are_single_lines() }
 
+  text = sensors_csv.utf8() else fail InvalidFile.not_utf8
   var sensors = Map<Text, Sensor>()
-  for_each_row<SensorRow>(sensors_csv, (row, line) => {
+  for_each_row<SensorRow>(text, (row, line) => {
     if sensors.has(row.sensor) { fail InvalidFile.declared_twice(row.sensor, line) }
     sensors[row.sensor] = Sensor {
       name: row.sensor,
@@ -165,7 +170,7 @@ spec fn readings_in(rows: [RunRow], name: Str) -> [Point] {
   rows.filter(row => row.sensor == name).map(row => Point { raw: row.raw, pressure: row.pressure })
 }
 
-pub fn Rack.add_run(edit self, run_csv: Str) {
+pub fn Rack.add_run(edit self, run_csv: [u8]) {
   // Each sensor gains the readings in the rows that name it, and no others.
   claim if succeeds {
     every name: Text {
@@ -176,8 +181,12 @@ pub fn Rack.add_run(edit self, run_csv: Str) {
   claim identical(@sensors, old @sensors)
   claim if succeeds { rows_are_single_lines() }
 
+  // A cut may fall inside a character, which doesn't mean that the encoding is wrong.
+  text = run_csv.trim_partial_char().utf8() else fail InvalidFile.not_utf8
+  if not run_csv.ends_with("\n") { fail InvalidFile.cut_off }
+
   var is_empty = true
-  for_each_row<RunRow>(run_csv, (row, _) => {
+  for_each_row<RunRow>(text, (row, _) => {
     @readings.get_or_insert(row.sensor, []).push(Point { raw: row.raw, pressure: row.pressure })
     is_empty = false
   })

@@ -188,7 +188,9 @@ test "a mistake in the sensors file says what and where" {
 
 test "a mistake in a run file says what and where" {
   columns = "sensor,raw,pressure"
-  expect problem_in_run(each("", "not a run", columns)) == "it has no readings"
+  expect problem_in_run(each("\n", "not a run\n", "{columns}\n")) == "it has no readings"
+  expect problem_in_run(each("", "not a run", columns))
+    == "it may be cut off in the middle of a line; if it's complete, add a line break"
   expect problem_in_run("sensor,raw\nA,1\n")
     == "pressure: there's no column with this name, on line 2"
   expect problem_in_run("{columns},Raw\nA,1,1,2\n").contains("line 1")
