@@ -35,7 +35,8 @@
   the rest. Undeclared names that have readings are reported last.
 - A declared sensor with no readings is reported as rejected.
 - These stop the run with exit code 2: a sensor that's declared twice, a minimum that isn't below
-  its maximum, a file with no rows, and a number beyond ±10^12.
+  its maximum, a file with no rows, and a number beyond ±10^12. A minimum span is limited only by
+  the width of its range.
 - In a cell, a CR counts as a line break, as an LF does. A quote that's never closed is reported as
   a stray quote too.
 - A run file that's empty, or stops between a CR and its LF, is reported as possibly cut off. One

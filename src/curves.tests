@@ -8,6 +8,8 @@ fn gauge(allowed_dip: Dip = 0) -> Sensor {
     min_pressure: -1,
     max_pressure: 10,
     allowed_dip,
+    min_raw_span: 0,
+    min_pressure_span: 0,
   }
 }
 
@@ -118,6 +120,8 @@ test "the largest error is exact for the widest ranges" {
     min_pressure: -1_000_000_000_000,
     max_pressure: 1_000_000_000_000,
     allowed_dip: 0,
+    min_raw_span: 0,
+    min_pressure_span: 0,
   }
 
   curve = fit(widest, points([(-limit, widest.min_pressure), (limit, widest.max_pressure)]))

@@ -19,6 +19,8 @@ fn sample_curve() -> Curve {
     min_pressure: -1,
     max_pressure: 11,
     allowed_dip: 0,
+    min_raw_span: 0,
+    min_pressure_span: 0,
   }
 
   curves.fit(sensor, points([(100, -0.5), (500, 5), (900, 10.000001)])) catch _ {

@@ -32,11 +32,13 @@ claim before calibrate(loaded, _, _) { last read_rack returned found and identic
 
 // Fits a calibration curve to each sensor's reference runs, and pushes it to the gateway.
 data Options {
-  sensors_file: cli.File,  // CSV: sensor, min_raw, max_raw, min_pressure, max_pressure, allowed_dip
-  run_files: RunFiles,  // CSV: sensor, raw, pressure
-  gateway_url: cli.Setting?,  // the gateway's address
+  // CSV: sensor, min_raw, max_raw, min_pressure, max_pressure, and optionally allowed_dip,
+  // min_raw_span, min_pressure_span
+  sensors_file: cli.File,
+  run_files: RunFiles,                  // CSV: sensor, raw, pressure
+  gateway_url: cli.Setting?,            // the gateway's address
   rate: gateway.RequestsPerSecond = 2,  // the most requests to send in a second
-  is_dry_run: Bool,  // fit and report, but send nothing
+  is_dry_run: Bool,                     // fit and report, but send nothing
 }
 
 type RunFiles = List<cli.File> where it.size > 0

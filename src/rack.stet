@@ -1,6 +1,6 @@
 // Reads the sensors file and the run files, which are CSV.
 import csv
-import ./sensors { Counts, Dip, Point, Pressure, Sensor }
+import ./sensors { Counts, Dip, Point, Pressure, PressureSpan, RawSpan, Sensor }
 
 pub type Rack {
   pub readonly sensors: Map<Text, Sensor>,
@@ -42,16 +42,24 @@ data SensorRow {
   min_pressure: Pressure,
   max_pressure: Pressure,
   allowed_dip: Dip?,
+  min_raw_span: RawSpan?,
+  min_pressure_span: PressureSpan?,
 }
   where min_raw < max_raw, "min_raw must be below max_raw",
-    min_pressure < max_pressure, "min_pressure must be below max_pressure"
+    min_pressure < max_pressure, "min_pressure must be below max_pressure",
+    (min_raw_span else 0) <= max_raw - min_raw, "min_raw_span can't be wider than its range",
+    (min_pressure_span else 0) <= max_pressure - min_pressure,
+    "min_pressure_span can't be wider than its range"
 
 SensorRow is csv.Csv
 
 data RunRow { sensor: Name, raw: Counts, pressure: Pressure }
 RunRow is csv.Csv
 
-const cell_options = csv.RecordOptions { allow_missing: ["allowed_dip"], trim_cells: true }
+const cell_options = csv.RecordOptions {
+  allow_missing: ["allowed_dip", "min_raw_span", "min_pressure_span"],
+  trim_cells: true,
+}
 
 fn column_name(heading: Str) -> Text { heading.trim().lower_ascii() }
 
@@ -122,11 +130,27 @@ spec fn rows_are_single_lines() -> Bool {
   }
 }
 
+// Without a declared minimum, it's the least whole number that's a hundredth of the width or more.
+spec fn is_minimum_span(minimum: Int, declared: Int?, width: Int) -> Bool {
+  0 <= minimum <= width
+    and if declared is some(given) {
+      minimum == given
+    } else {
+      100 * (minimum - 1) < width <= 100 * minimum
+    }
+}
+
 spec fn declares(row: SensorRow, sensor: Sensor) -> Bool {
   sensor.name == row.sensor
     and (sensor.min_raw, sensor.max_raw) == (row.min_raw, row.max_raw)
     and (sensor.min_pressure, sensor.max_pressure) == (row.min_pressure, row.max_pressure)
     and sensor.allowed_dip == (row.allowed_dip else 0)
+    and is_minimum_span(sensor.min_raw_span, row.min_raw_span, row.max_raw - row.min_raw)
+    and is_minimum_span(
+      sensor.min_pressure_span.units,
+      row.min_pressure_span?.units,
+      row.max_pressure.units - row.min_pressure.units,
+    )
 }
 
 pub fn Rack.parse(sensors_csv: [u8]) -> Rack {
@@ -155,6 +179,9 @@ pub fn Rack.parse(sensors_csv: [u8]) -> Rack {
       min_pressure: row.min_pressure,
       max_pressure: row.max_pressure,
       allowed_dip: row.allowed_dip else 0,
+      min_raw_span: row.min_raw_span else (row.max_raw - row.min_raw).ceil_div(100),
+      min_pressure_span: row.min_pressure_span
+        else (row.max_pressure - row.min_pressure).div(100, :ceiling),
     }
   })
 

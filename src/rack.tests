@@ -23,6 +23,8 @@ test "a sensor is read with its ranges" {
       min_pressure: -1,
       max_pressure: 10.5,
       allowed_dip: 0.02,
+      min_raw_span: 41,
+      min_pressure_span: 0.115,
     },
   ]
 }
@@ -30,6 +32,42 @@ test "a sensor is read with its ranges" {
 test "no dip is allowed unless one is declared" {
   rack = Rack.parse(each("{header}\nA,0,9,0,9\n", "{header},allowed_dip\nA,0,9,0,9,\n"))
   expect rack.sensors.get("A")?.allowed_dip == 0
+}
+
+const header_with_spans = "{header},min_raw_span,min_pressure_span"
+
+fn minimum_spans(sensors_csv: Str) -> (RawSpan, PressureSpan) {
+  rack = Rack.parse(sensors_csv)
+  (rack.sensors["A"].min_raw_span, rack.sensors["A"].min_pressure_span)
+}
+
+test "a minimum span that isn't given is a hundredth of its range, rounded up" {
+  (heading, blanks) = each((header, ""), (header_with_spans, ",,"), (header_with_spans, ", , "))
+  expect minimum_spans("{heading}\nA,0,4095,0,10{blanks}\n") == (41, 0.1)
+  expect minimum_spans("{heading}\nA,-1000,1000,-1,0{blanks}\n") == (20, 0.01)
+  expect minimum_spans("{heading}\nA,-1000,1001,-1,0.000001{blanks}\n") == (21, 0.010001)
+  expect minimum_spans("{heading}\nA,0,1,0,0.000001{blanks}\n") == (1, 0.000001)
+}
+
+test "a minimum span may be anything from 0 to the width of its range" {
+  expect minimum_spans("{header_with_spans}\nA,0,4095,0,10,0,0\n") == (0, 0)
+  expect minimum_spans("{header},min_pressure_span\nA,0,4095,-1,9,10\n") == (41, 10)
+
+  (limit, width) = (1_000_000_000_000, 2_000_000_000_000)
+  widest = "A,{-limit},{limit},{-limit},{limit},{width},{width}"
+  expect minimum_spans("{header_with_spans}\n{widest}\n") == (width, 2_000_000_000_000)
+}
+
+test "any other minimum span is a mistake that names its column" {
+  (spans, problem) = each(
+    ("-1,", "min_raw_span: must be at least 0"),
+    ("1.5,", "min_raw_span: must be a whole number"),
+    ("4101,", "min_raw_span can't be wider than its range"),
+    (",-0.000001", "min_pressure_span: must be at least 0"),
+    (",10.000001", "min_pressure_span can't be wider than its range"),
+  )
+  expect problem_in_sensors("{header_with_spans}\nA,-5,4095,-1,9,{spans}\n")
+    == "{problem}, on line 2"
 }
 
 test "runs are joined by sensor, and undeclared names come last" {

@@ -7,6 +7,10 @@ pub type Millionths = Decimal(6)
 pub type Pressure = Millionths where -1_000_000_000_000 <= it <= 1_000_000_000_000
 pub type Dip = Pressure where it >= 0
 
+// A span may be as wide as a whole range, which can be more than any one value.
+pub type RawSpan = Int where it >= 0
+pub type PressureSpan = Millionths where it >= 0
+
 // A reading from a reference run, or a breakpoint of a curve.
 pub data Point { raw: Counts, pressure: Pressure }
 
@@ -16,7 +20,9 @@ pub data Sensor {
   max_raw: Counts,
   min_pressure: Pressure,
   max_pressure: Pressure,
-  allowed_dip: Dip,  // how far the pressure may fall, as noise, while the counts don't
+  allowed_dip: Dip,       // how far the pressure may fall, as noise, while the counts don't
+  min_raw_span: RawSpan,  // the least that a table may span, from its first breakpoint to its last
+  min_pressure_span: PressureSpan,
 }
 
 pub fn Sensor.covers(self, point: Point) -> Bool {

@@ -10,6 +10,8 @@ fn file_for(readings: [Point]) -> Text {
     min_pressure: -1_000_000_000_000,
     max_pressure: 1_000_000_000_000,
     allowed_dip: 0,
+    min_raw_span: 0,
+    min_pressure_span: 0,
   }
 
   table_file(curves.fit(widest, readings) catch _ { panic("it rises") })
