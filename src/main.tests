@@ -155,6 +155,24 @@ test "every other rejection gives its reason" {
   })
 }
 
+test "neither a dead sensor nor noise at one pressure goes live" {
+  with_rack(() => {
+    write_file("sensors.csv", two_sensors)
+    write_file("run.csv", "{columns}\nA,410,0\nA,411,10\nB,2040,5\nB,2043,5.002\n")
+    expect push("sensors.csv run.csv") == CommandResult {
+      exit_code: 1,
+      stdout: """
+        A  rejected  its table's span of counts is 1, and must be at least 41
+        B  rejected  its table's span of counts is 3, and must be at least 41
+        0 updated, 2 rejected, 0 failed
+
+        """,
+    }
+
+    expect Peers.arrivals.is_empty()
+  })
+}
+
 test "a mistake in any file stops the run" {
   with_rack(() => {
     write_file("bad.csv", "{columns}\nA,1,1\nA,x,1\n")
