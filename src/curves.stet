@@ -10,10 +10,29 @@ pub type Curve { pub readonly sensor: Sensor, pub readonly breakpoints: List<Poi
       and @breakpoints[i - 1].pressure <= @breakpoints[i].pressure
   }
   claim every point in @breakpoints { is_in_range(point, @sensor) }
+  claim spans_enough(@breakpoints, @sensor)
 
 spec fn is_in_range(point: Point, sensor: Sensor) -> Bool {
   sensor.min_raw <= point.raw <= sensor.max_raw
     and sensor.min_pressure <= point.pressure <= sensor.max_pressure
+}
+
+spec fn raw_span_of(points: [Point]) -> Int {
+  if points.is_empty() { 0 } else { points[points.size - 1].raw - points[0].raw }
+}
+
+// In millionths.
+spec fn pressure_span_of(points: [Point]) -> Int {
+  if points.is_empty() {
+    0
+  } else {
+    points[points.size - 1].pressure.units - points[0].pressure.units
+  }
+}
+
+spec fn spans_enough(points: [Point], sensor: Sensor) -> Bool {
+  raw_span_of(points) >= sensor.min_raw_span
+    and pressure_span_of(points) >= sensor.min_pressure_span.units
 }
 
 pub type Rejection =

@@ -7,11 +7,16 @@ type Level = Int where -2 <= it <= 2
 
 // Each sensor has its own scale, so one that got another's limits or readings would stand out. The
 // pressures are in millionths.
-table Scale | raw_step: Int   | pressure_step: Int {
-  finest    | 4               | 1
-  ordinary  | 1000            | 2_500_000
-  widest    | 499_999_999_998 | 499_999_999_999_999_999
+table Scale | raw_step: Int   | pressure_step: Int      | lowest_level: Int {
+  finest    | 4               | 1                       | -2
+  ordinary  | 1000            | 2_500_000               | -2
+  oversized | 7               | 30                      | -199  // A hundredth is about two levels.
+  widest    | 499_999_999_998 | 499_999_999_999_999_999 | -2
 }
+
+// A minimum span, in levels. Without one, its cell is blank.
+type Span = Int where 0 <= it <= 4
+data Minimums { raw: Span?, pressure: Span? }
 
 // The most noise takes the top level out of range, and ties two levels of the finest scale.
 type Noise = Int where 0 <= it <= 4
@@ -20,7 +25,13 @@ data Row { name: Name, level: Level, noise: Noise }
 type Run = List<Row> where 1 <= it.size <= 12
 type Names = List<Name> where it.size >= 1
 
-pub data ModelRack { declared: Names, scales: [Scale; 4], first_run: Run, second_run: Run }
+pub data ModelRack {
+  declared: Names,
+  scales: [Scale; 4],
+  minimums: [Minimums; 4],
+  first_run: Run,
+  second_run: Run,
+}
 
 data Reading { raw: Int, pressure: Int }
 
@@ -30,7 +41,30 @@ fn ModelRack.reading(self, row: Row) -> Reading {
 }
 
 fn ModelRack.limits(self, name: Name) -> (Reading, Reading) {
-  (@reading(Row { name, level: -2, noise: 0 }), @reading(Row { name, level: 2, noise: 3 }))
+  scale = @scales[Int(name)]
+  low = Reading {
+    raw: scale.lowest_level * scale.raw_step,
+    pressure: scale.lowest_level * scale.pressure_step,
+  }
+
+  (low, @reading(Row { name, level: 2, noise: 3 }))
+}
+
+fn ModelRack.declared_spans(self, name: Name) -> (Int?, Int?) {
+  (scale, minimums) = (@scales[Int(name)], @minimums[Int(name)])
+  (
+    minimums.raw.map(levels => levels * scale.raw_step),
+    minimums.pressure.map(levels => levels * scale.pressure_step),
+  )
+}
+
+fn ModelRack.least_spans(self, name: Name) -> Reading {
+  (low, high) = @limits(name)
+  (raw, pressure) = @declared_spans(name)
+  Reading {
+    raw: raw else ((high.raw - low.raw + 99) / 100),
+    pressure: pressure else ((high.pressure - low.pressure + 99) / 100),
+  }
 }
 
 fn written(millionths: Int) -> Text {
@@ -41,10 +75,12 @@ fn written(millionths: Int) -> Text {
 }
 
 pub fn ModelRack.sensors_file(self) -> Text {
-  var file = "sensor,min_raw,max_raw,min_pressure,max_pressure\n"
+  var file = "sensor,min_raw,max_raw,min_pressure,max_pressure,min_raw_span,min_pressure_span\n"
   for name in Set.of(@declared) {
     (low, high) = @limits(name)
-    file.add("{name.name},{low.raw},{high.raw},{written(low.pressure)},{written(high.pressure)}\n")
+    file.add("{name.name},{low.raw},{high.raw},{written(low.pressure)},{written(high.pressure)}")
+    (raw, pressure) = @declared_spans(name)
+    file.add(",{raw.map(span => "{span}") else ""},{pressure.map(span => written(span)) else ""}\n")
   }
 
   file
@@ -88,6 +124,15 @@ pub fn ModelRack.fit(self, name: Name) -> Fitted {
 
   if breakpoints.size < 2 { fail Rejected { reason: "its readings don't rise" } }
 
+  (first, last, least) = (breakpoints[0], breakpoints[breakpoints.size - 1], @least_spans(name))
+  if last.raw - first.raw < least.raw {
+    fail too_narrow("counts", "{last.raw - first.raw}", "{least.raw}")
+  }
+
+  if last.pressure - first.pressure < least.pressure {
+    fail too_narrow("pressure", written(last.pressure - first.pressure), written(least.pressure))
+  }
+
   var file = "raw,pressure\n", error = 0
   for point in breakpoints { file.add("{point.raw},{written(point.pressure)}\n") }
   for reading in readings {
@@ -95,6 +140,10 @@ pub fn ModelRack.fit(self, name: Name) -> Fitted {
   }
 
   Fitted { file, summary: "{breakpoints.size} breakpoints, largest error {written(error)}" }
+}
+
+fn too_narrow(quantity: Str, span: Str, least: Str) -> Rejected {
+  Rejected { reason: "its table's span of {quantity} is {span}, and must be at least {least}\n" }
 }
 
 // A half rounds up.
