@@ -8,10 +8,6 @@
   which would hide a broken sensor. So a fit is rejected if the pressure falls as the raw counts
   rise or stay the same. By default any fall is too much. A sensor may declare an `allowed_dip`,
   and falls up to that size are averaged out as noise.
-- **Should a rising but implausible fit be rejected?** Today it's accepted and activated, since
-  SPEC.md sets no minimum span and no limit on the largest error. That includes a dead sensor that
-  moves one count over its whole range, and a run at one set pressure whose noise happens to rise.
-  Each sensor could declare such limits.
 - **Is the declared range one of pressure or of raw counts?** Each sensor declares both. A reading
   outside either one rejects the sensor's fit. It isn't clamped or dropped.
 - **How many is "a few requests a second"?** Two, unless `--rate` says otherwise. Runs that follow
@@ -26,9 +22,11 @@
 5. A run never sends the gateway more requests in a second than it accepts, counting retries.
 6. The report lists every sensor once, and tells the truth about which table it's using.
 7. A sensor's table comes from its own limits and readings alone, and a sound run is never rejected.
+   To be sound, a run also has to give a table that spans its sensor's minimums.
 8. Each reading and each sensor's limits come from a single line of a file, and no line is hidden
    inside another's cell.
 9. Nothing is sent if any run file ends in the middle of a line.
+10. No table is uploaded that spans less than its sensor's minimums.
 
 ## Other rules
 - Sensors are pushed one at a time, in the order of the sensors file. One that fails doesn't stop

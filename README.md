@@ -33,7 +33,8 @@ Give one sensors file, and one or more run files. They're CSV in UTF-8 with a he
 columns are ignored. Counts are whole numbers. Pressures have up to six decimal places, in the unit
 that the gateway expects for that sensor.
 
-- **Sensors:** `sensor,min_raw,max_raw,min_pressure,max_pressure`, and optionally `allowed_dip`.
+- **Sensors:** `sensor,min_raw,max_raw,min_pressure,max_pressure`, and optionally `allowed_dip`,
+  `min_raw_span` and `min_pressure_span`.
 - **Runs:** `sensor,raw,pressure`, with the readings in any order.
 
 Either kind of file is refused if any cell holds a line break, even in the header or an ignored
@@ -56,6 +57,15 @@ A fit is rejected if:
   set pressures. A dense, noisy sweep needs about the size of its noise.
 - a reading is outside the sensor's declared ranges.
 - there would be fewer than two breakpoints, or the sensor isn't declared.
+- none of those applies, but its table spans fewer counts than `min_raw_span`, or else less pressure
+  than `min_pressure_span`. A span is the last breakpoint's value minus the first's, and equal is
+  enough.
+
+A minimum span that's missing or blank is a hundredth of that declared range's width, rounded up to
+a whole count or a millionth. For 0 to 4095 counts and 0 to 10 pressure, that's 41 and 0.1. A
+minimum of 0 turns its check off. One that's negative, or above its range's width, is a mistake in
+the file. The minimums catch a dead sensor, or noise at one set pressure, but **a faulty sensor that
+spans enough still passes.**
 
 ## The gateway's API
 1. `POST /tables` takes a multipart form. Its file `table` is CSV, with the columns `raw,pressure`.

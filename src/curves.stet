@@ -1,6 +1,6 @@
 // Decides whether a sensor's readings give a curve that may be uploaded.
 import ./pooling
-import ./sensors { Counts, Dip, Millionths, Point, Sensor }
+import ./sensors { Counts, Dip, Millionths, Point, PressureSpan, RawSpan, Sensor }
 
 // An accepted fit. Only `fit` makes one, and nothing else can be uploaded.
 pub type Curve { pub readonly sensor: Sensor, pub readonly breakpoints: List<Point> }
@@ -40,6 +40,8 @@ pub type Rejection =
   | out_of_range(Point)
   | doubles_back(from: Point, to: Point)
   | never_rises
+  | narrow_in_counts(span: Int, minimum: RawSpan)
+  | narrow_in_pressure(span: Millionths, minimum: PressureSpan)
 
 spec fn is_reversal(from: Point, to: Point, allowed_dip: Dip) -> Bool {
   from.raw <= to.raw and from.pressure - to.pressure > allowed_dip
@@ -67,6 +69,7 @@ spec fn is_sound(readings: [Point], sensor: Sensor) -> Bool {
     and (every reading in readings { is_in_range(reading, sensor) })
     and never_reverses(readings, sensor.allowed_dip)
     and not ends_no_higher(readings)
+    and spans_enough(pooling.breakpoints(readings), sensor)
 }
 
 // Finds two readings between which the pressure falls too far. Each reading is compared with the
@@ -129,6 +132,26 @@ pub fn fit(sensor: Sensor, readings: [Point]) -> Curve {
     readings.has(stray) and not is_in_range(stray, sensor)
   }
 
+  // A span is only the reason if no other applies, and counts come before pressure.
+  claim if fails Rejection.narrow_in_counts(_, _) or fails Rejection.narrow_in_pressure(_, _) {
+    (every reading in readings { is_in_range(reading, sensor) })
+      and never_reverses(readings, sensor.allowed_dip)
+      and pooling.breakpoints(readings).size >= 2
+  }
+
+  claim if fails Rejection.narrow_in_counts(span, minimum) {
+    span == raw_span_of(pooling.breakpoints(readings))
+      and minimum == sensor.min_raw_span
+      and span < minimum
+  }
+
+  claim if fails Rejection.narrow_in_pressure(span, minimum) {
+    span.units == pressure_span_of(pooling.breakpoints(readings))
+      and minimum == sensor.min_pressure_span
+      and span < minimum
+      and raw_span_of(pooling.breakpoints(readings)) >= sensor.min_raw_span
+  }
+
   if readings.is_empty() { fail Rejection.no_readings }
   if readings.first_where(reading => not sensor.covers(reading)) is some(stray) {
     fail Rejection.out_of_range(stray)
@@ -140,6 +163,16 @@ pub fn fit(sensor: Sensor, readings: [Point]) -> Curve {
 
   breakpoints = pooling.breakpoints(readings)
   if breakpoints.size < 2 { fail Rejection.never_rises }
+
+  (first, last) = (breakpoints[0], breakpoints[breakpoints.size - 1])
+  (raw_span, pressure_span) = (last.raw - first.raw, last.pressure - first.pressure)
+  if raw_span < sensor.min_raw_span {
+    fail Rejection.narrow_in_counts(raw_span, sensor.min_raw_span)
+  }
+
+  if pressure_span < sensor.min_pressure_span {
+    fail Rejection.narrow_in_pressure(pressure_span, sensor.min_pressure_span)
+  }
 
   // If the readings had only one pressure, a range of just that pressure would cover the curve.
   spec stuck = Sensor {

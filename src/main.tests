@@ -173,6 +173,65 @@ test "neither a dead sensor nor noise at one pressure goes live" {
   })
 }
 
+// Returns the report of a dry run in which some sensors are rejected.
+fn report_of(sensors_csv: Str, readings: Str) -> Text {
+  var report = ""
+  with_rack(() => {
+    write_file("sensors.csv", sensors_csv)
+    write_file("run.csv", "{columns}\n{readings}")
+    run = run_command("--dry-run sensors.csv run.csv")
+    expect run.exit_code == 1 and run.stderr == ""
+    report = run.stdout
+  })
+
+  report
+}
+
+test "a table has to span a hundredth of each range, and equal is enough" {
+  sensors = ["DEAD", "BOTH", "FLAT", "EDGE", "NEAR"].map(name => "{name},0,4095,0,10\n").join("")
+  readings = "DEAD,410,0\nDEAD,411,10\nBOTH,2040,5\nBOTH,2043,5.002\nFLAT,2040,5\nFLAT,2140,5.002\n"
+    + "EDGE,100,1\nEDGE,141,1.1\nNEAR,100,1\nNEAR,140,1.1\n"
+  expect report_of("{header}\n{sensors}", readings) == """
+    DEAD  rejected  its table's span of counts is 1, and must be at least 41
+    BOTH  rejected  its table's span of counts is 3, and must be at least 41
+    FLAT  rejected  its table's span of pressure is 0.002, and must be at least 0.1
+    EDGE  accepted  2 breakpoints, largest error 0
+    NEAR  rejected  its table's span of counts is 40, and must be at least 41
+    1 accepted, 4 rejected
+
+    """
+}
+
+test "a sensor may declare its own minimum spans, and 0 turns a check off" {
+  sensors = "PART,0,4095,0,10,,9\nWEAK,0,4095,0,10,3000,\nFULL,0,4095,0,10,3000,10\n"
+    + "TINY,0,4095,0,10,0,0\nVACU,-1000,1001,-1,0.000001,,\n"
+  readings = "PART,410,0\nPART,1230,2.5\nWEAK,410,0\nWEAK,3409,10\nFULL,410,0\nFULL,3410,10\n"
+    + "TINY,410,0\nTINY,411,0.000001\nVACU,-10,-0.01\nVACU,11,0\n"
+  expect report_of("{header},min_raw_span,min_pressure_span\n{sensors}", readings) == """
+    PART  rejected  its table's span of pressure is 2.5, and must be at least 9
+    WEAK  rejected  its table's span of counts is 2999, and must be at least 3000
+    FULL  accepted  2 breakpoints, largest error 0
+    TINY  accepted  2 breakpoints, largest error 0
+    VACU  rejected  its table's span of pressure is 0.01, and must be at least 0.010001
+    2 accepted, 3 rejected
+
+    """
+}
+
+test "a span is that of the pooled table, and every other reason comes first" {
+  sensors = ["POOL", "BACK", "SAME", "OVER"].map(name => "{name},0,4095,0,10,3000\n").join("")
+  readings = "POOL,400,0\nPOOL,420,0\nPOOL,3400,10\nPOOL,3416,10\nBACK,410,5\nBACK,411,4\n"
+    + "SAME,410,5\nSAME,411,5\nOVER,410,9\nOVER,411,11\n"
+  expect report_of("{header},min_raw_span\n{sensors}", readings) == """
+    POOL  rejected  its table's span of counts is 2998, and must be at least 3000
+    BACK  rejected  it doubles back from pressure 5 at 410 counts to pressure 4 at 411 counts
+    SAME  rejected  its readings don't rise, so there's only one breakpoint
+    OVER  rejected  pressure 11 at 411 counts is outside its declared range
+    0 accepted, 4 rejected
+
+    """
+}
+
 test "a mistake in any file stops the run" {
   with_rack(() => {
     write_file("bad.csv", "{columns}\nA,1,1\nA,x,1\n")
@@ -206,6 +265,12 @@ fn refusal_of(sensors_csv: Str, first_run: Str, second_run: [u8]? = none) -> Tex
 }
 
 const stray_quote = "a cell holds a line break, so look for a stray quote"
+
+test "a minimum span that no table could reach is a mistake in the file" {
+  sensors_csv = "{header},min_pressure_span\nA,0,4095,-1,9,10.000001\n"
+  expect refusal_of(sensors_csv, "{columns}\nA,410,0\nA,3686,9\n")
+    == "calpush: \"sensors.csv\": min_pressure_span can't be wider than its range, on line 2\n"
+}
 
 test "ditto marks can't give a sensor another's reading" {
   run_csv = "sensor,note,raw,pressure\nA,up,410,0\nB,up,400,0\nA,\",3686,10\nB,\",3000,10\n"

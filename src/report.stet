@@ -56,6 +56,11 @@ fn details(outcome: Outcome) -> Text {
     :rejected(:out_of_range(stray)) => "{describe_reading(stray)} is outside its declared range"
     :rejected(:doubles_back(from, to)) =>
       "it doubles back from {describe_reading(from)} to {describe_reading(to)}"
+    :rejected(:narrow_in_counts(span, minimum)) =>
+      "its table's span of counts is {span}, and must be at least {minimum}"
+    :rejected(:narrow_in_pressure(span, minimum)) =>
+      "its table's span of pressure is {format_pressure(span)}, "
+        + "and must be at least {format_pressure(minimum)}"
     :interrupted => "unchanged, as the run was interrupted"
     :upload_failed(failure) =>
       "unchanged, as the upload wasn't confirmed: {describe_upload(failure)}"
