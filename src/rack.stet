@@ -63,12 +63,16 @@ const cell_options = csv.RecordOptions {
 
 fn column_name(heading: Str) -> Text { heading.trim().lower_ascii() }
 
-const line_breaks = ascii_set("\r\n")
+spec fn is_one_line(row: [Text]) -> Bool {
+  every cell in row { not cell.has('\n') and not cell.has('\r') }
+}
 
 // CSV allows a line break in a cell, but then two ditto marks hide all the rows between them.
 fn next_row(edit reader: csv.Reader) -> Bool {
+  claim if succeeds and result { is_one_line(reader.row) }
+
   if not reader.next() { return false }
-  if reader.row.any(cell => cell.find_in(line_breaks) is not none) {
+  if reader.row.any(cell => cell.has('\n') or cell.has('\r')) {
     fail InvalidFile.line_break_in_cell(reader.line)
   }
 
@@ -123,13 +127,6 @@ fn for_each_row<T: csv.Csv + Owned, E>(text: Str, handle: fn(take T, Int) fails 
   }
 }
 
-// No row that was read, even a header, has another line hidden in one of its cells.
-spec fn rows_are_single_lines() -> Bool {
-  every csv.Reader.next(reader) returned has_row {
-    not has_row or every cell in reader.row { not cell.has('\n') and not cell.has('\r') }
-  }
-}
-
 // Without a declared minimum, it's the least whole number that's a hundredth of the width or more.
 spec fn is_minimum_span(minimum: Int, declared: Int?, width: Int) -> Bool {
   0 <= minimum <= width
@@ -166,7 +163,7 @@ pub fn Rack.parse(sensors_csv: [u8]) -> Rack {
   }
 
   claim if succeeds { result.readings.is_empty() }
-  claim if succeeds { rows_are_single_lines() }
+  claim before csv.Reader.decode<SensorRow>(reader, _) { is_one_line(reader.row) }
 
   text = sensors_csv.utf8() else fail InvalidFile.not_utf8
   var sensors = Map<Text, Sensor>()
@@ -206,7 +203,7 @@ pub fn Rack.add_run(edit self, run_csv: [u8]) {
   }
 
   claim identical(@sensors, old @sensors)
-  claim if succeeds { rows_are_single_lines() }
+  claim before csv.Reader.decode<RunRow>(reader, _) { is_one_line(reader.row) }
 
   // A cut may fall inside a character, which doesn't mean that the encoding is wrong.
   text = run_csv.trim_partial_char().utf8() else fail InvalidFile.not_utf8
