@@ -112,6 +112,16 @@ pub fn fit(sensor: Sensor, readings: [Point]) -> Curve {
     any reading in readings { reading.pressure != readings[0].pressure }
   }
 
+  // Nor does one whose readings all fit in a range that's narrower than its minimums.
+  claim if succeeds {
+    every bounds: Sensor {
+      if readings.all(reading => bounds.covers(reading)) {
+        bounds.max_raw - bounds.min_raw >= sensor.min_raw_span
+          and bounds.max_pressure - bounds.min_pressure >= sensor.min_pressure_span
+      }
+    }
+  }
+
   claim (fails Rejection.no_readings) == readings.is_empty()
   claim if fails Rejection.never_rises { ends_no_higher(readings) }
 
