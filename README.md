@@ -27,6 +27,9 @@ safe to run the command again.
 | 1 | Some were rejected, and none failed |
 | 2 | An option or a file has a mistake, and nothing was sent |
 | 3 | Some failed |
+| 101 | In place of 0, if the report couldn't be written, as on a full disk. The push carries on, and 1 and 3 are kept |
+
+A closed pipe, as after `| head`, does stop the push, and a shell then shows 141.
 
 ## The files
 Give one sensors file, and one or more run files. They're CSV in UTF-8 with a header, and other
