@@ -1,17 +1,7 @@
 # Notes
 
 ## Open questions about the spec
-- **What is the gateway's API?** SPEC.md gives none, so the program defines a small one, with no
-  sign-in and no limit on a table's size. A sweep of 200,000 readings can give a 3 MB table, which
-  has to be confirmed in 10 s. Compare it with the real gateway's before first use.
-- **When does a curve that "only rises" double back?** A rising curve can be forced through any run,
-  which would hide a broken sensor. So a fit is rejected if the pressure falls as the raw counts
-  rise or stay the same. By default any fall is too much. A sensor may declare an `allowed_dip`,
-  and falls up to that size are averaged out as noise.
-- **Is the declared range one of pressure or of raw counts?** Each sensor declares both. A reading
-  outside either one rejects the sensor's fit. It isn't clamped or dropped.
-- **How many is "a few requests a second"?** Two, unless `--rate` says otherwise. Runs that follow
-  each other keep to it, but two at the same time each send at that rate.
+None.
 
 ## Rules that must always hold
 1. In every accepted table, the breakpoints strictly increase in raw counts and never decrease in
@@ -29,6 +19,14 @@
 10. No table is uploaded that spans less than its sensor's minimums.
 
 ## Other rules
+- The gateway's API is the one in README.md, with no sign-in and no limit on a table's size. A sweep
+  of 200,000 readings can give a 3 MB table, which has to be confirmed in 10 s.
+- Any fall in pressure, as the counts rise or stay the same, rejects a fit unless the sensor declares
+  an `allowed_dip`. Falls up to that size are averaged out as noise.
+- Each sensor declares a range of counts and one of pressure. A reading outside either one rejects
+  the fit, and isn't clamped or dropped.
+- Each run sends at most two requests a second, unless `--rate` says otherwise. Runs that follow
+  each other keep to it, but two at the same time each send at that rate.
 - Sensors are pushed one at a time, in the order of the sensors file. One that fails doesn't stop
   the rest. Undeclared names that have readings are reported last.
 - A declared sensor with no readings is reported as rejected.
