@@ -21,8 +21,8 @@ None.
 ## Other rules
 - The gateway's API is the one in README.md, with no sign-in and no limit on a table's size. A sweep
   of 200,000 readings can give a 3 MB table, which has to be confirmed in 10 s.
-- Any fall in pressure, as the counts rise or stay the same, rejects a fit unless the sensor declares
-  an `allowed_dip`. Falls up to that size are averaged out as noise.
+- Any fall in pressure, as the counts rise or stay the same, rejects a fit unless the sensor
+  declares an `allowed_dip`. Falls up to that size are averaged out as noise.
 - Each sensor declares a range of counts and one of pressure. A reading outside either one rejects
   the fit, and isn't clamped or dropped.
 - Each run sends at most two requests a second, unless `--rate` says otherwise. Runs that follow

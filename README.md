@@ -1,7 +1,7 @@
 # calpush
 Fits a rising, piecewise-linear calibration curve to each pressure sensor's reference runs, rejects
-the fits that double back, uploads the others to an instrument gateway and switches each sensor to
-its new table.
+the fits that double back or span too little, uploads the others to an instrument gateway and
+switches each sensor to its new table.
 
 Build it with `stet release -o out/calpush`, and keep the files in out/ together. Then look at the
 fits, without sending anything:
@@ -84,16 +84,29 @@ Either request may be sent again, so the gateway has to allow repeats.
 The following are proved for every input. The proofs take Stet's libraries, such as those for CSV,
 JSON, forms and HTTP, as given. They don't say that a run can't crash or run out of memory.
 
+**The files**
+- Every reading, and every sensor's limits, comes from a row with no line break in any cell. That
+  the same holds of the header is only tested.
+- Nothing is sent unless every run file, as it was read, ends with a line break.
+- A sensor's minimum spans are those in its row, or else a hundredth of its ranges, rounded up. They
+  are never negative, or wider than its ranges.
+
+That sound files aren't refused is only tested.
+
 **The fit**
 - An accepted curve has at least two breakpoints. They strictly increase in counts, never decrease
-  in pressure, and lie within the sensor's declared ranges.
+  in pressure, lie within the sensor's declared ranges, and span at least its minimums.
 - Readings that double back, leave the declared ranges or all have one pressure are never accepted.
-- A sound run is always accepted. That's one that is in range, doesn't double back, and has more
-  pressure in every reading at its highest counts than in any at its lowest.
+  Nor are readings that all fit in a range narrower than one of the minimum spans.
+- A sound run is always accepted. That's one that is in range, doesn't double back, has more
+  pressure in every reading at its highest counts than in any at its lowest, and gives a table that
+  spans its sensor's minimums.
 - A fit that's rejected for doubling back or for its range names readings that really do so. It's
   rejected for having no readings exactly when it has none.
 - It's rejected for not rising only if it ends no higher than it starts, and no two of its pressures
   differ by more than twice the `allowed_dip`. By default, that means that they're all the same.
+- It's rejected for a span only if no other reason applies, and for pressure only if its counts span
+  enough. The reason has the table's real span and the sensor's minimum, which is larger.
 - The largest error is the worst reading's distance from the curve, to the nearest millionth.
 
 That the breakpoints are the *best* fit is only tested, against the textbook formula and a model.
@@ -121,7 +134,7 @@ of the JSON fields are only tested.
 - A sensor is `updated` only if its activation got a 200, 201 or 204. It's `rejected` exactly when
   it's undeclared or its fit was rejected. Any other is `failed`, or `accepted` with `--dry-run`.
 - The totals count those statuses, and an exit code of 0, 1 or 3 follows from them as in the table
-  above.
+  above. The 101 for a report that can't be written is only tested.
 
 The rest of each line's text is only tested, including that `unchanged` is true when replies are
 lost. So is that a confirmed activation is never reported as `failed`.
