@@ -12,15 +12,21 @@ None.
 5. A run never sends the gateway more requests in a second than it accepts, counting retries.
 6. The report lists every sensor once, and tells the truth about which table it's using.
 7. A sensor's table comes from its own limits and readings alone, and a sound run is never rejected.
-   To be sound, a run also has to give a table that spans its sensor's minimums.
+   To be sound, a run also has to give a table that spans its sensor's minimums and, after any
+   thinning, is within its tolerance.
 8. Each reading and each sensor's limits come from a single line of a file, and no line is hidden
    inside another's cell.
 9. Nothing is sent if any run file ends in the middle of a line.
 10. No table is uploaded that spans less than its sensor's minimums.
+11. No table is uploaded that misses any of its sensor's readings by more than its tolerance.
+12. No table is uploaded with more breakpoints than `--max-breakpoints`. Thinning keeps the fit's
+    first and last, and never moves or invents one.
+13. The rows shown for an updated sensor are exactly those of the table that was activated.
 
 ## Other rules
-- The gateway's API is the one in README.md, with no sign-in and no limit on a table's size. A sweep
-  of 200,000 readings can give a 3 MB table, which has to be confirmed in 10 s.
+- The gateway's API is the one in README.md, with no sign-in. Only `--max-breakpoints` limits a
+  table's size. Without it, a sweep of 200,000 readings can give a 3 MB table, which has to be
+  confirmed in 10 s.
 - Any fall in pressure, as the counts rise or stay the same, rejects a fit unless the sensor
   declares an `allowed_dip`. Falls up to that size are averaged out as noise.
 - Each sensor declares a range of counts and one of pressure. A reading outside either one rejects
@@ -31,8 +37,12 @@ None.
   the rest. Undeclared names that have readings are reported last.
 - A declared sensor with no readings is reported as rejected.
 - These stop the run with exit code 2: a sensor that's declared twice, a minimum that isn't below
-  its maximum, a file with no rows, and a number beyond ±10^12. A minimum span is limited only by
-  the width of its range.
+  its maximum, a file with no rows, and a number beyond ±10^12. A minimum span or a tolerance is
+  limited only by the width of its range.
+- In a tolerance, any spaces or tabs may come before the `%`. A negative percentage is a mistake,
+  however small.
+- Only the table that would be uploaded is held to the tolerance. So a thinned table that meets it
+  is accepted, even if the whole fit wouldn't have been.
 - In a cell, a CR counts as a line break, as an LF does. A quote that's never closed is reported as
   a stray quote too.
 - A run file that's empty, or stops between a CR and its LF, is reported as possibly cut off. One
