@@ -1,6 +1,6 @@
 // Decides whether a sensor's readings give a curve that may be uploaded.
 import ./pooling
-import ./sensors { Counts, Dip, Millionths, Point, PressureSpan, RawSpan, Sensor }
+import ./sensors { Dip, Millionths, Point, PressureSpan, RawSpan, Sensor }
 
 // An accepted fit. Only `fit` makes one, and nothing else can be uploaded.
 pub type Curve { pub readonly sensor: Sensor, pub readonly breakpoints: List<Point> }
@@ -194,50 +194,4 @@ pub fn fit(sensor: Sensor, readings: [Point]) -> Curve {
   prove not (stuck.covers(breakpoints[0]) and stuck.covers(breakpoints[1]))
   prove not readings.all(reading => stuck.covers(reading))
   Curve { sensor, breakpoints }
-}
-
-// The point is within half a millionth of the straight line from `low` to `high`.
-spec fn is_on_line(raw: Counts, pressure: Millionths, low: Point, high: Point) -> Bool {
-  width = high.raw - low.raw
-  height = high.pressure.units - low.pressure.units
-  miss = (pressure.units - low.pressure.units) * width - height * (raw - low.raw)
-  -width <= 2 * miss <= width
-}
-
-spec fn is_on_curve(raw: Counts, pressure: Millionths, curve: Curve) -> Bool {
-  points = curve.breakpoints
-  (raw <= points[0].raw and pressure == points[0].pressure)
-    or (raw > points[points.size - 1].raw and pressure == points[points.size - 1].pressure)
-    or any i in 1..points.size {
-      points[i - 1].raw < raw <= points[i].raw
-        and is_on_line(raw, pressure, points[i - 1], points[i])
-    }
-}
-
-// Follows the line between the two nearest breakpoints. The curve is flat beyond its ends.
-fn Curve.pressure_at(self, raw: Counts) -> Millionths {
-  claim is_on_curve(raw, result, self)
-  claim @sensor.min_pressure <= result <= @sensor.max_pressure
-  claim never panics
-
-  next = @breakpoints.partition_point(point => point.raw < raw)
-  if next == 0 { return @breakpoints[0].pressure }
-  low = @breakpoints[next - 1]
-  high = @breakpoints.get(next) else return low.pressure
-  rise = (high.pressure - low.pressure).mul_div(raw - low.raw, high.raw - low.raw, :half_up)
-    else panic("a part of a segment's rise is no larger than all of it")
-  low.pressure + rise
-}
-
-spec fn error_of(reading: Point, curve: Curve) -> Int {
-  (curve.pressure_at(reading.raw).units - reading.pressure.units).abs()
-}
-
-// Returns how far the curve is from the reading that it fits worst.
-pub fn Curve.largest_error(self, readings: [Point]) -> Millionths {
-  claim every reading in readings { error_of(reading, self) <= result.units }
-  claim readings.is_empty() or any reading in readings { error_of(reading, self) == result.units }
-  claim never panics
-
-  readings.map(reading => (@pressure_at(reading.raw) - reading.pressure).abs()).max() else 0
 }

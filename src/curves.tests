@@ -96,35 +96,3 @@ test "any run is rejected for a real reason, or gives a rising curve within it" 
 
   expect fit(curve.sensor, run.reversed()).breakpoints == curve.breakpoints
 }
-
-test "the curve is straight between breakpoints, and flat beyond them" {
-  curve = fit(gauge(), points([(100, 0), (400, 1), (900, 10)]))
-  expect [0, 100, 200, 300, 400, 650, 900, 1000].map(raw => curve.pressure_at(raw))
-    == [0, 0, 0.333333, 0.666667, 1, 5.5, 10, 10]
-}
-
-test "the largest error shows scatter, on either side of the curve" {
-  run = points([(0, 0), (490, 5), (505, 5), (505, 5), (1000, 10)])
-  curve = fit(gauge(), run)
-  expect curve.largest_error(run) == 0.1
-  expect curve.largest_error(run[2..]) == 0.05
-  expect curve.largest_error(curve.breakpoints) == 0
-}
-
-test "the largest error is exact for the widest ranges" {
-  limit = 1_000_000_000_000
-  widest = Sensor {
-    name: "PT-1",
-    min_raw: -limit,
-    max_raw: limit,
-    min_pressure: -1_000_000_000_000,
-    max_pressure: 1_000_000_000_000,
-    allowed_dip: 0,
-    min_raw_span: 0,
-    min_pressure_span: 0,
-  }
-
-  curve = fit(widest, points([(-limit, widest.min_pressure), (limit, widest.max_pressure)]))
-  expect curve.largest_error(points([(limit - 1, 999_999_999_999.000001)])) == 0.000001
-  expect curve.largest_error(points([(limit, widest.min_pressure)])) == 2_000_000_000_000
-}

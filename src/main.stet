@@ -6,6 +6,7 @@ import sockets
 import system
 import tasks
 import ./curves
+import ./distances { largest_error }
 import ./gateway { Gateway }
 import ./rack { Rack }
 import ./report { FitSummary, Outcome, Status }
@@ -119,7 +120,7 @@ fn calibrate(loaded: Rack, name: Str, destination: Gateway?) -> Outcome {
   claim if result is :accepted(summary) | :updated(summary, _) {
     last curves.fit returned curve
       and summary.breakpoint_count == curve.breakpoints.size
-      and summary.largest_error == curve.largest_error(loaded.readings_of(name))
+      and summary.largest_error == largest_error(loaded.readings_of(name), curve.breakpoints)
   }
 
   // So does the word that the report gives it, which is always one that the totals count.
@@ -135,7 +136,7 @@ fn calibrate(loaded: Rack, name: Str, destination: Gateway?) -> Outcome {
   curve = curves.fit(sensor, readings) catch rejection { return :rejected(rejection) }
   summary = FitSummary {
     breakpoint_count: curve.breakpoints.size,
-    largest_error: curve.largest_error(readings),
+    largest_error: largest_error(readings, curve.breakpoints),
   }
 
   target = destination else return :accepted(summary)
