@@ -33,7 +33,7 @@ pub data ModelRack {
   second_run: Run,
 }
 
-data Reading { raw: Int, pressure: Int }
+pub data Reading { raw: Int, pressure: Int }
 
 fn ModelRack.reading(self, row: Row) -> Reading {
   scale = @scales[Int(row.name)]
@@ -133,12 +133,9 @@ pub fn ModelRack.fit(self, name: Name) -> Fitted {
     fail too_narrow("pressure", written(last.pressure - first.pressure), written(least.pressure))
   }
 
-  var file = "raw,pressure\n", error = 0
+  var file = "raw,pressure\n"
   for point in breakpoints { file.add("{point.raw},{written(point.pressure)}\n") }
-  for reading in readings {
-    error = max(error, (pressure_at(reading.raw, breakpoints) - reading.pressure).abs())
-  }
-
+  error = worst_miss(readings, breakpoints)
   Fitted { file, summary: "{breakpoints.size} breakpoints, largest error {written(error)}" }
 }
 
@@ -155,4 +152,26 @@ fn pressure_at(raw: Int, breakpoints: [Reading]) -> Int {
   low = breakpoints.last_where(point => point.raw <= raw) else return breakpoints[0].pressure
   high = breakpoints.first_where(point => point.raw > raw) else return low.pressure
   low.pressure + nearest(i128(high.pressure - low.pressure) * (raw - low.raw), high.raw - low.raw)
+}
+
+fn miss(point: Reading, breakpoints: [Reading]) -> Int {
+  (pressure_at(point.raw, breakpoints) - point.pressure).abs()
+}
+
+fn worst_miss(readings: [Reading], breakpoints: [Reading]) -> Int {
+  readings.map(reading => miss(reading, breakpoints)).sorted()[readings.size - 1]
+}
+
+// Lists every candidate, and measures each from scratch.
+pub fn thinned(fit: [Reading], readings: [Reading], limit: Int) -> List<Reading> {
+  if fit.size <= limit { return fit }
+  var candidates: List<List<Reading>> = [[fit[0], fit[fit.size - 1]]]
+  for _ in 3..=limit {
+    previous = candidates[candidates.size - 1]
+    left_out = fit.filter(point => not previous.has(point))
+    added = left_out.sorted_by(point => (-miss(point, previous), point.raw))[0]
+    candidates.push(fit.filter(point => previous.has(point) or point == added))
+  }
+
+  candidates.sorted_by(candidate => (worst_miss(readings, candidate), candidate.size))[0]
 }
