@@ -1,9 +1,14 @@
 // Decides whether a sensor's readings give a curve that may be uploaded.
 import ./pooling
 import ./sensors { Dip, Millionths, Point, PressureSpan, RawSpan, Sensor }
+import ./thinning { MaxBreakpoints, thinned }
 
 // An accepted fit. Only `fit` makes one, and nothing else can be uploaded.
-pub type Curve { pub readonly sensor: Sensor, pub readonly breakpoints: List<Point> }
+pub type Curve {
+  pub readonly sensor: Sensor,
+  pub readonly breakpoints: List<Point>,
+  pub readonly fitted_count: Int,  // how many breakpoints there were before thinning
+}
   claim @breakpoints.size >= 2
   claim every i in 1..@breakpoints.size {
     @breakpoints[i - 1].raw < @breakpoints[i].raw
@@ -97,9 +102,13 @@ fn find_reversal(readings: [Point], allowed_dip: Dip) -> (Point, Point)? {
   none
 }
 
-pub fn fit(sensor: Sensor, readings: [Point]) -> Curve {
+pub fn fit(sensor: Sensor, readings: [Point], limit: MaxBreakpoints? = none) -> Curve {
   claim if succeeds { result.sensor == sensor }
-  claim if succeeds { result.breakpoints == pooling.breakpoints(readings) }
+  claim if succeeds {
+    result.breakpoints == thinned(pooling.breakpoints(readings), readings, limit)
+      and result.fitted_count == pooling.breakpoints(readings).size
+  }
+
   claim if succeeds { never_reverses(readings, sensor.allowed_dip) }
   claim if succeeds {
     every reading in readings { is_in_range(reading, sensor) }
@@ -193,5 +202,9 @@ pub fn fit(sensor: Sensor, readings: [Point]) -> Curve {
 
   prove not (stuck.covers(breakpoints[0]) and stuck.covers(breakpoints[1]))
   prove not readings.all(reading => stuck.covers(reading))
-  Curve { sensor, breakpoints }
+  Curve {
+    sensor,
+    fitted_count: breakpoints.size,
+    breakpoints: thinned(breakpoints, readings, limit),
+  }
 }

@@ -10,6 +10,7 @@ import ./distances { largest_error }
 import ./gateway { Gateway }
 import ./rack { Rack }
 import ./report { FitSummary, Outcome, Status }
+import ./thinning { MaxBreakpoints }
 
 // A rejected fit is never uploaded.
 claim before Gateway.upload(_, curve) { last curves.fit returned curve }
@@ -29,7 +30,10 @@ claim before Gateway.upload(_, _) {
 
 // Every request is made for a sensor of the rack that was read, so `calibrate`'s claims cover it.
 claim never uses network except [calibrate]
-claim before calibrate(loaded, _, _) { last read_rack returned found and identical(found, loaded) }
+
+claim before calibrate(loaded, _, _, _) {
+  last read_rack returned found and identical(found, loaded)
+}
 
 // Fits a calibration curve to each sensor's reference runs, and pushes it to the gateway.
 data Options {
@@ -39,6 +43,7 @@ data Options {
   run_files: RunFiles,                  // CSV: sensor, raw, pressure
   gateway_url: cli.Setting?,            // the gateway's address
   rate: gateway.RequestsPerSecond = 2,  // the most requests to send in a second
+  max_breakpoints: MaxBreakpoints?,     // thin each table to at most this many breakpoints
   is_dry_run: Bool,                     // fit and report, but send nothing
 }
 
@@ -84,9 +89,9 @@ fn chosen_gateway(options: Options) -> Gateway? {
   gateway.at(url, options.rate) catch e { fail BadInput { message: "--gateway: {e}" } }
 }
 
-fn calibrate(loaded: Rack, name: Str, destination: Gateway?) -> Outcome {
+fn calibrate(loaded: Rack, name: Str, destination: Gateway?, limit: MaxBreakpoints?) -> Outcome {
   // What's pushed for a name is the fit of that sensor's own limits and readings.
-  claim before curves.fit(sensor, readings) {
+  claim before curves.fit(sensor, readings, _) {
     loaded.sensors.get(name) == sensor and readings == loaded.readings_of(name)
   }
 
@@ -120,6 +125,7 @@ fn calibrate(loaded: Rack, name: Str, destination: Gateway?) -> Outcome {
   claim if result is :accepted(summary) | :updated(summary, _) {
     last curves.fit returned curve
       and summary.breakpoint_count == curve.breakpoints.size
+      and summary.fitted_count == curve.fitted_count
       and summary.largest_error == largest_error(loaded.readings_of(name), curve.breakpoints)
   }
 
@@ -133,9 +139,10 @@ fn calibrate(loaded: Rack, name: Str, destination: Gateway?) -> Outcome {
 
   sensor = loaded.sensors.get(name) else return :undeclared
   readings = loaded.readings.get(name) else []
-  curve = curves.fit(sensor, readings) catch rejection { return :rejected(rejection) }
+  curve = curves.fit(sensor, readings, limit) catch rejection { return :rejected(rejection) }
   summary = FitSummary {
     breakpoint_count: curve.breakpoints.size,
+    fitted_count: curve.fitted_count,
     largest_error: largest_error(readings, curve.breakpoints),
   }
 
@@ -151,16 +158,16 @@ spec fn statuses_so_far() -> [Status] {
 }
 
 // Each line is printed as soon as it's known, since a large rack takes minutes.
-fn calibrate_all(loaded: Rack, destination: Gateway?) -> u8 {
+fn calibrate_all(loaded: Rack, destination: Gateway?, options: Options) -> u8 {
   // Each of the rack's names is calibrated once, in order.
-  claim before calibrate(_, name, _) { loaded.names().get(calibrate.calls.size) == name }
+  claim before calibrate(_, name, _, _) { loaded.names().get(calibrate.calls.size) == name }
   claim calibrate.calls.size == loaded.names().size
 
   // The report is a line for each of those outcomes, and then their totals.
   claim Console.print.calls.size == loaded.names().size + 1
   claim before Console.print(text) {
     if loaded.names().get(Console.print.calls.size) is some(name) {
-      last calibrate(_, calibrated, _) returned outcome
+      last calibrate(_, calibrated, _, _) returned outcome
         and calibrated == name
         and report.is_line_for(text, name, outcome)
     } else {
@@ -172,7 +179,7 @@ fn calibrate_all(loaded: Rack, destination: Gateway?) -> u8 {
 
   // A push never exits with 0 while a sensor is left on its old table.
   claim if result == 0 and destination is not none {
-    every calibrate(_, _, _) returned outcome { outcome is :updated(_, _) }
+    every calibrate(_, _, _, _) returned outcome { outcome is :updated(_, _) }
   }
 
   names = loaded.names()
@@ -181,12 +188,12 @@ fn calibrate_all(loaded: Rack, destination: Gateway?) -> u8 {
   for at, name in names {
     invariant calibrate.calls.size == at and Console.print.calls.size == at
     invariant statuses == statuses_so_far()
-    invariant every calibrate(_, _, _) returned outcome {
+    invariant every calibrate(_, _, _, _) returned outcome {
       statuses.has(report.status_of(outcome))
         and (destination is none or outcome is not :accepted(_))
     }
 
-    outcome = calibrate(loaded, name, destination)
+    outcome = calibrate(loaded, name, destination, options.max_breakpoints)
     Console.print(report.line(name, name_width, outcome))
     statuses.push(report.status_of(outcome))
   }
@@ -196,13 +203,13 @@ fn calibrate_all(loaded: Rack, destination: Gateway?) -> u8 {
 }
 
 fn main() -> u8 {
-  claim every calibrate_all(_, _) returned code { result == code }
+  claim every calibrate_all(_, _, _) returned code { result == code }
 
   // Sound options and files always lead to a report.
   claim if chosen_gateway returned _ and read_rack returned _ { calibrate_all.calls.size == 1 }
 
   // Nothing but --dry-run makes a run a dry one.
-  claim before calibrate_all(_, destination) {
+  claim before calibrate_all(_, destination, _) {
     last cli.read<Options>(_, _, _, _, _) returned options
       and (destination is none) == options.is_dry_run
   }
@@ -215,8 +222,11 @@ fn main() -> u8 {
   // The pool is quiet because the report already says why a request failed.
   with gateway.Turns = gateway.limiter(options.rate), Http = client.new_pool(quiet: true) {
     // Ctrl-C stops the requests, but the report is still finished.
-    (exit_code, received) =
-      sockets.until_signal([:int, :term, :hup], 5s, () => calibrate_all(loaded, destination))
+    (exit_code, received) = sockets.until_signal(
+      [:int, :term, :hup],
+      5s,
+      () => calibrate_all(loaded, destination, options),
+    )
     if received is some(signal) { Signals.exit_with_signal(signal) }
     exit_code
   }

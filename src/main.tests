@@ -67,7 +67,9 @@ fn read_upload(request: PeerRequest) -> FakeTable {
   form = multipart.read_with_files(request.header("content-type"), request.body)
   metadata = json.parse(form.fields.get("metadata") else panic("it has metadata"))
   file = form.file("table") else panic("it has a table")
-  FakeTable { sensor: metadata.at("sensor").text(), file: file.content.utf8_lossy() }
+  contents = file.content.utf8_lossy()
+  expect metadata.at("breakpoints").int() == contents.lines().size - 1
+  FakeTable { sensor: metadata.at("sensor").text(), file: contents }
 }
 
 // ## Running the command
@@ -230,6 +232,66 @@ test "a span is that of the pooled table, and every other reason comes first" {
     0 accepted, 4 rejected
 
     """
+}
+
+// Each of these sensors has ranges of 0 to 4095 and 0 to 10. Its readings are separated by spaces.
+data Gauge { name: Text, readings: Text }
+
+const bend = "0,0 1000,4 2000,7 3000,9 4000,10"
+const wavy = "0,0 500,0.5 1000,6 1500,8 2000,9 2500,10"
+
+fn run_on(gauges: [Gauge], options: Str) -> CommandResult {
+  var sensors_csv = "{header}\n", run_csv = "{columns}\n", run = CommandResult {}
+  for gauge in gauges {
+    sensors_csv.add("{gauge.name},0,4095,0,10\n")
+    for reading in gauge.readings.words() { run_csv.add("{gauge.name},{reading}\n") }
+  }
+
+  with_rack(() => {
+    write_file("sensors.csv", sensors_csv)
+    write_file("run.csv", run_csv)
+    run = push("{options} sensors.csv run.csv")
+  })
+
+  run
+}
+
+test "the report gives a thinned table's size and error, and the size of its fit" {
+  gauges = [
+    Gauge { name: "BEND", readings: bend },
+    Gauge { name: "KNEE", readings: "0,0 1000,5 2000,8 3000,9.25 4000,10" },
+    Gauge { name: "WAVY", readings: wavy },
+  ]
+  expect run_on(gauges, "--dry-run --max-breakpoints 4") == CommandResult {
+    stdout: """
+      BEND  accepted  3 breakpoints of 5, largest error 0.5
+      KNEE  accepted  4 breakpoints of 5, largest error 0.25
+      WAVY  accepted  4 breakpoints of 6, largest error 0.666667
+      3 accepted, 0 rejected
+
+      """,
+  }
+}
+
+test "it's the thinned table that goes live" {
+  (limit, summary, rows) = each(
+    (2, "2 breakpoints of 5, largest error 2", "0,0\n4000,10"),
+    (3, "3 breakpoints of 5, largest error 0.5", "0,0\n2000,7\n4000,10"),
+    (1024, "5 breakpoints, largest error 0", bend.replace(" ", "\n")),
+  )
+  expect run_on([Gauge { name: "A", readings: bend }], "--max-breakpoints {limit}")
+    == CommandResult {
+      stdout: "A  updated   table t1, {summary}\n1 updated, 0 rejected, 0 failed\n",
+    }
+
+  expect Peers.active_files["A"] == "raw,pressure\n{rows}\n"
+}
+
+test "a size outside 2 to 1024 is a mistake in an option" {
+  limit = each("1", "0", "-3", "1025", "2.5", "many")
+  run = run_on([Gauge { name: "A", readings: "400,0 3600,10" }], "--max-breakpoints {limit}")
+  expect run.exit_code == 2 and run.stdout == "" and Peers.arrivals.is_empty()
+  expect run.stderr.starts_with("calpush: --max-breakpoints")
 }
 
 test "a mistake in any file stops the run" {
@@ -552,7 +614,10 @@ test "any rack's report, exit code and tables match a plain model" (
     write_file("sensors.csv", rack.sensors_file())
     write_file("up.csv", rack.run_file(rack.first_run))
     write_file("down.csv", rack.run_file(rack.second_run))
-    run = if is_dry_run { push("--dry-run sensors.csv up.csv down.csv") } else { push() }
+    var arguments = "sensors.csv up.csv down.csv"
+    if is_dry_run { arguments.add(" --dry-run") }
+    if rack.max_breakpoints is some(limit) { arguments.add(" --max-breakpoints {limit}") }
+    run = push(arguments)
 
     names = rack.names()
     lines = run.stdout.lines()

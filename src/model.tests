@@ -24,6 +24,7 @@ type Noise = Int where 0 <= it <= 4
 data Row { name: Name, level: Level, noise: Noise }
 type Run = List<Row> where 1 <= it.size <= 12
 type Names = List<Name> where it.size >= 1
+type Limit = Int where 2 <= it <= 4
 
 pub data ModelRack {
   declared: Names,
@@ -31,6 +32,7 @@ pub data ModelRack {
   minimums: [Minimums; 4],
   first_run: Run,
   second_run: Run,
+  max_breakpoints: Limit?,
 }
 
 pub data Reading { raw: Int, pressure: Int }
@@ -133,10 +135,12 @@ pub fn ModelRack.fit(self, name: Name) -> Fitted {
     fail too_narrow("pressure", written(last.pressure - first.pressure), written(least.pressure))
   }
 
+  kept = thinned(breakpoints, readings, @max_breakpoints else breakpoints.size)
   var file = "raw,pressure\n"
-  for point in breakpoints { file.add("{point.raw},{written(point.pressure)}\n") }
-  error = worst_miss(readings, breakpoints)
-  Fitted { file, summary: "{breakpoints.size} breakpoints, largest error {written(error)}" }
+  for point in kept { file.add("{point.raw},{written(point.pressure)}\n") }
+  error = worst_miss(readings, kept)
+  of_all = if kept == breakpoints { "" } else { " of {breakpoints.size}" }
+  Fitted { file, summary: "{kept.size} breakpoints{of_all}, largest error {written(error)}" }
 }
 
 fn too_narrow(quantity: Str, span: Str, least: Str) -> Rejected {

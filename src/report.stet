@@ -5,7 +5,7 @@ import ./curves { Rejection }
 import ./gateway { ActivationFailure, UploadFailure }
 import ./sensors { Millionths, Point, format_pressure }
 
-pub data FitSummary { breakpoint_count: Int, largest_error: Millionths }
+pub data FitSummary { breakpoint_count: Int, fitted_count: Int, largest_error: Millionths }
 
 pub type Outcome =
   | accepted(FitSummary)  // only in a dry run
@@ -72,7 +72,9 @@ fn details(outcome: Outcome) -> Text {
 }
 
 fn describe_fit(summary: FitSummary) -> Text {
-  "{summary.breakpoint_count} breakpoints, largest error {format_pressure(summary.largest_error)}"
+  var size = "{summary.breakpoint_count} breakpoints"
+  if summary.breakpoint_count < summary.fitted_count { size.add(" of {summary.fitted_count}") }
+  "{size}, largest error {format_pressure(summary.largest_error)}"
 }
 
 fn describe_reading(reading: Point) -> Text {
