@@ -334,6 +334,12 @@ test "a minimum span that no table could reach is a mistake in the file" {
     == "calpush: \"sensors.csv\": min_pressure_span can't be wider than its range, on line 2\n"
 }
 
+test "a tolerance over 100% is a mistake in the file" {
+  sensors_csv = "{header},tolerance\nA,0,4095,0,10,100.000001%\n"
+  expect refusal_of(sensors_csv, "{columns}\nA,400,0\nA,3600,10\n")
+    == "calpush: \"sensors.csv\": tolerance must be from 0 to 100% of its range's width, on line 2\n"
+}
+
 test "ditto marks can't give a sensor another's reading" {
   run_csv = "sensor,note,raw,pressure\nA,up,410,0\nB,up,400,0\nA,\",3686,10\nB,\",3000,10\n"
   expect refusal_of(two_sensors, run_csv) == "calpush: \"first.csv\": line 4: {stray_quote}\n"

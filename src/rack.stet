@@ -1,6 +1,6 @@
 // Reads the sensors file and the run files, which are CSV.
 import csv
-import ./sensors { Counts, Dip, Point, Pressure, PressureSpan, RawSpan, Sensor }
+import ./sensors { Counts, Dip, Millionths, Point, Pressure, PressureSpan, RawSpan, Sensor }
 
 pub type Rack {
   pub readonly sensors: Map<Text, Sensor>,
@@ -35,6 +35,35 @@ pub InvalidFile is Shown {
 
 type Name = Text where not it.is_empty(), "can't be blank"
 
+// A tolerance as it's written: a pressure, or a percentage of the pressure range's width.
+data Tolerance { amount: Millionths, is_percentage: Bool }
+
+Tolerance is Shown {
+  fn text(self) -> Text {
+    if @is_percentage { "{@amount}%" } else { "{@amount}" }
+  }
+}
+
+Tolerance is FromText {
+  misfit = "must be a pressure or a percentage, with at most 6 decimal places"
+
+  fn read(text: Str) -> Tolerance? {
+    // A Decimal can be read with an exponent, which no other column allows.
+    if text.has('e') or text.has('E') { return none }
+    number = text.trim_suffix("%").trim_end()
+    Tolerance { amount: try Millionths.read(number), is_percentage: text.ends_with("%") }
+  }
+}
+
+fn Tolerance.is_within(self, width: Millionths) -> Bool {
+  0 <= @amount <= if @is_percentage { 100 } else { width }
+}
+
+fn Tolerance.as_pressure(self, width: Millionths) -> PressureSpan {
+  if not @is_percentage { return @amount }
+  width.mul_div(@amount.units, 100_000_000, :down) else panic("it's no more than the width")
+}
+
 data SensorRow {
   sensor: Name,
   min_raw: Counts,
@@ -44,12 +73,15 @@ data SensorRow {
   allowed_dip: Dip?,
   min_raw_span: RawSpan?,
   min_pressure_span: PressureSpan?,
+  tolerance: Tolerance?,
 }
   where min_raw < max_raw, "min_raw must be below max_raw",
     min_pressure < max_pressure, "min_pressure must be below max_pressure",
     (min_raw_span else 0) <= max_raw - min_raw, "min_raw_span can't be wider than its range",
     (min_pressure_span else 0) <= max_pressure - min_pressure,
-    "min_pressure_span can't be wider than its range"
+    "min_pressure_span can't be wider than its range",
+    tolerance?.is_within(max_pressure - min_pressure) else true,
+    "tolerance must be from 0 to 100% of its range's width"
 
 SensorRow is csv.Csv
 
@@ -57,7 +89,7 @@ data RunRow { sensor: Name, raw: Counts, pressure: Pressure }
 RunRow is csv.Csv
 
 const cell_options = csv.RecordOptions {
-  allow_missing: ["allowed_dip", "min_raw_span", "min_pressure_span"],
+  allow_missing: ["allowed_dip", "min_raw_span", "min_pressure_span", "tolerance"],
   trim_cells: true,
 }
 
@@ -137,6 +169,18 @@ spec fn is_minimum_span(minimum: Int, declared: Int?, width: Int) -> Bool {
     }
 }
 
+// In millionths. A percentage of the width is rounded down.
+spec fn is_tolerance(tolerance: Int?, declared: Tolerance?, width: Int) -> Bool {
+  given = declared else return tolerance is none
+  allowed = tolerance else return false
+  0 <= allowed <= width
+    and if given.is_percentage {
+      100_000_000 * allowed <= given.amount.units * width < 100_000_000 * (allowed + 1)
+    } else {
+      allowed == given.amount.units
+    }
+}
+
 spec fn declares(row: SensorRow, sensor: Sensor) -> Bool {
   sensor.name == row.sensor
     and (sensor.min_raw, sensor.max_raw) == (row.min_raw, row.max_raw)
@@ -146,6 +190,11 @@ spec fn declares(row: SensorRow, sensor: Sensor) -> Bool {
     and is_minimum_span(
       sensor.min_pressure_span.units,
       row.min_pressure_span?.units,
+      row.max_pressure.units - row.min_pressure.units,
+    )
+    and is_tolerance(
+      sensor.tolerance?.units,
+      row.tolerance,
       row.max_pressure.units - row.min_pressure.units,
     )
 }
@@ -179,6 +228,7 @@ pub fn Rack.parse(sensors_csv: [u8]) -> Rack {
       min_raw_span: row.min_raw_span else (row.max_raw - row.min_raw).ceil_div(100),
       min_pressure_span: row.min_pressure_span
         else (row.max_pressure - row.min_pressure).div(100, :ceiling),
+      tolerance: row.tolerance?.as_pressure(row.max_pressure - row.min_pressure),
     }
   })
 

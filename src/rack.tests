@@ -70,6 +70,44 @@ test "any other minimum span is a mistake that names its column" {
     == "{problem}, on line 2"
 }
 
+fn tolerance_of(pressure_range: Str, cell: Str) -> PressureSpan? {
+  Rack.parse("{header},tolerance\nA,0,9,{pressure_range},{cell}\n").sensors["A"].tolerance
+}
+
+const widest_range = "-1000000000000,1000000000000"
+
+test tolerance_of {
+  "-1,9", ""                    => none
+  "-1,9", " "                   => none
+  "-1,9", "0"                   => 0
+  "-1,9", "0.05"                => 0.05
+  "-1,9", "10"                  => 10
+  "-1,9", "0%"                  => 0
+  "-1,9", "0.25%"               => 0.025
+  "-1,9", " 0.25 % "            => 0.025
+  "-1,9", "0.312499 %"          => 0.031249
+  "-1,9", "0.000009%"           => 0
+  "-1,9", "100%"                => 10
+  widest_range, "2000000000000" => 2_000_000_000_000
+  widest_range, "99.999999%"    => 1_999_999_980_000
+}
+
+test "a sensors file needn't have a column for the tolerance" {
+  expect Rack.parse("{header}\nA,0,9,0,9\n").sensors["A"].tolerance is none
+}
+
+test "a tolerance that's unreadable is a mistake that names its column" {
+  cell = each("tight", "%", "5%%", "%5", "1 0", "±1", "0.1234567", "0.1234567%", "1e-3", "1E0%")
+  expect problem_in_sensors("{header},tolerance\nA,0,9,-1,9,{cell}\n")
+    == "tolerance: must be a pressure or a percentage, with at most 6 decimal places, on line 2"
+}
+
+test "so is one that's negative or wider than its range, even if rounding would hide that" {
+  cell = each("-0.000001", "-0.000001%", "10.000001", "100.000001%")
+  expect problem_in_sensors("{header},tolerance\nA,0,9,-1,9,{cell}\n")
+    == "tolerance must be from 0 to 100% of its range's width, on line 2"
+}
+
 test "runs are joined by sensor, and undeclared names come last" {
   var rack = Rack.parse("{header}\nB,0,9,0,9\nA,0,9,0,9\n")
   rack.add_run("sensor,raw,pressure\nC,7,7\nA,1,0.5\n")

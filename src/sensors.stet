@@ -23,6 +23,7 @@ pub data Sensor {
   allowed_dip: Dip,       // how far the pressure may fall, as noise, while the counts don't
   min_raw_span: RawSpan,  // the least that a table may span, from its first breakpoint to its last
   min_pressure_span: PressureSpan,
+  tolerance: PressureSpan? = none,  // the most that a table may miss a reading by
 }
 
 pub fn Sensor.covers(self, point: Point) -> Bool {
