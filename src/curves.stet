@@ -1,4 +1,5 @@
 // Decides whether a sensor's readings give a curve that may be uploaded.
+import ./distances { distance, largest_error, worst_reading }
 import ./pooling
 import ./sensors { Dip, Millionths, Point, PressureSpan, RawSpan, Sensor }
 import ./thinning { MaxBreakpoints, thinned }
@@ -47,6 +48,14 @@ pub type Rejection =
   | never_rises
   | narrow_in_counts(span: Int, minimum: RawSpan)
   | narrow_in_pressure(span: Millionths, minimum: PressureSpan)
+  | out_of_tolerance(Miss)
+
+pub data Miss {
+  reading: Point,
+  error: Millionths,
+  tolerance: PressureSpan,
+  enough_breakpoints: Int?,  // the size of the whole fit, if that would have met the tolerance
+}
 
 spec fn is_reversal(from: Point, to: Point, allowed_dip: Dip) -> Bool {
   from.raw <= to.raw and from.pressure - to.pressure > allowed_dip
@@ -68,7 +77,13 @@ spec fn ends_no_higher(readings: [Point]) -> Bool {
   }
 }
 
-// Nothing is wrong with these readings, so the engineer expects a table.
+pub spec fn meets_tolerance(breakpoints: [Point], readings: [Point], sensor: Sensor) -> Bool {
+  tolerance = sensor.tolerance else return true
+  distances.form_a_curve(breakpoints)
+    and every reading in readings { distance(reading, breakpoints) <= tolerance }
+}
+
+// Nothing is wrong with these readings, so the engineer expects a table if it meets the tolerance.
 spec fn is_sound(readings: [Point], sensor: Sensor) -> Bool {
   not readings.is_empty()
     and (every reading in readings { is_in_range(reading, sensor) })
@@ -114,7 +129,10 @@ pub fn fit(sensor: Sensor, readings: [Point], limit: MaxBreakpoints? = none) -> 
     every reading in readings { is_in_range(reading, sensor) }
   }
 
-  claim if is_sound(readings, sensor) { succeeds }
+  claim if is_sound(readings, sensor) {
+    succeeds
+      == meets_tolerance(thinned(pooling.breakpoints(readings), readings, limit), readings, sensor)
+  }
 
   // A sensor that's stuck at one pressure never gets a table.
   claim if succeeds {
@@ -202,9 +220,18 @@ pub fn fit(sensor: Sensor, readings: [Point], limit: MaxBreakpoints? = none) -> 
 
   prove not (stuck.covers(breakpoints[0]) and stuck.covers(breakpoints[1]))
   prove not readings.all(reading => stuck.covers(reading))
-  Curve {
-    sensor,
-    fitted_count: breakpoints.size,
-    breakpoints: thinned(breakpoints, readings, limit),
+
+  kept = thinned(breakpoints, readings, limit)
+  if sensor.tolerance is some(tolerance) and largest_error(readings, kept) > tolerance {
+    reading = worst_reading(readings, kept)
+    is_size_to_blame = largest_error(readings, breakpoints) <= tolerance
+    fail Rejection.out_of_tolerance(Miss {
+      reading,
+      error: distance(reading, kept),
+      tolerance,
+      enough_breakpoints: if is_size_to_blame { breakpoints.size } else { none },
+    })
   }
+
+  Curve { sensor, breakpoints: kept, fitted_count: breakpoints.size }
 }

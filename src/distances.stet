@@ -61,3 +61,11 @@ pub fn largest_error(readings: [Point], breakpoints: [Point]) -> Millionths {
 
   readings.map(reading => distance(reading, breakpoints)).max() else 0
 }
+
+// Returns the reading that the curve fits worst: on a tie the lowest in counts, then in pressure.
+pub fn worst_reading(readings: [Point], breakpoints: [Point]) -> Point {
+  proved require form_a_curve(breakpoints) and not readings.is_empty()
+
+  readings.min_by(reading => (-distance(reading, breakpoints), reading.raw, reading.pressure))
+    else panic("there's a reading")
+}

@@ -20,3 +20,9 @@ test "the largest error is exact for the widest ranges" {
   expect largest_error(points([(limit - 1, 999_999_999_999.000001)]), widest) == 0.000001
   expect largest_error(points([(limit, -1_000_000_000_000)]), widest) == 2_000_000_000_000
 }
+
+test "the worst reading is the furthest, then the lowest in counts, then in pressure" {
+  line = points([(0, 0), (1000, 10)])
+  run = points([(100, 1.4), (600, 5.5), (500, 5.5), (500, 4.5), (700, 7.5)])
+  expect worst_reading(each(run, run.reversed()), line) == Point { raw: 500, pressure: 4.5 }
+}

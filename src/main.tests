@@ -235,15 +235,16 @@ test "a span is that of the pooled table, and every other reason comes first" {
 }
 
 // Each of these sensors has ranges of 0 to 4095 and 0 to 10. Its readings are separated by spaces.
-data Gauge { name: Text, readings: Text }
+data Gauge { name: Text, readings: Text, tolerance: Text = "" }
 
 const bend = "0,0 1000,4 2000,7 3000,9 4000,10"
+const pooled = "0,0 800,0 1400,3 2400,5.5 3400,7.5"
 const wavy = "0,0 500,0.5 1000,6 1500,8 2000,9 2500,10"
 
 fn run_on(gauges: [Gauge], options: Str) -> CommandResult {
-  var sensors_csv = "{header}\n", run_csv = "{columns}\n", run = CommandResult {}
+  var sensors_csv = "{header},tolerance\n", run_csv = "{columns}\n", run = CommandResult {}
   for gauge in gauges {
-    sensors_csv.add("{gauge.name},0,4095,0,10\n")
+    sensors_csv.add("{gauge.name},0,4095,0,10,{gauge.tolerance}\n")
     for reading in gauge.readings.words() { run_csv.add("{gauge.name},{reading}\n") }
   }
 
@@ -292,6 +293,48 @@ test "a size outside 2 to 1024 is a mistake in an option" {
   run = run_on([Gauge { name: "A", readings: "400,0 3600,10" }], "--max-breakpoints {limit}")
   expect run.exit_code == 2 and run.stdout == "" and Peers.arrivals.is_empty()
   expect run.stderr.starts_with("calpush: --max-breakpoints")
+}
+
+test "a percentage is rounded down, and the reason names the lowest of the worst readings" {
+  sensors = "EVEN,0,4095,-1,9,,0.3125%\nDOWN,0,4095,-1,9,,0.312499 %\nWIDE,0,4095,-1,9,,100%\n"
+    + "PAIR,0,4095,0,10,0.2,0.5%\n"
+  readings = ["EVEN", "DOWN", "WIDE"]
+      .map(name => "{name},400,-1\n{name},2010,4\n{name},1990,4\n{name},3600,9\n")
+      .join("")
+    + "PAIR,400,0\nPAIR,2000,5.1\nPAIR,2000,4.9\nPAIR,3600,10\n"
+  expect report_of("{header},allowed_dip,tolerance\n{sensors}", readings) == """
+    EVEN  accepted  3 breakpoints, largest error 0.03125
+    DOWN  rejected  its table misses pressure 4 at 1990 counts by 0.03125, and its tolerance is 0.031249
+    WIDE  accepted  3 breakpoints, largest error 0.03125
+    PAIR  rejected  its table misses pressure 4.9 at 2000 counts by 0.1, and its tolerance is 0.05
+    2 accepted, 2 rejected
+
+    """
+}
+
+test "the thinned table is held to the tolerance, and the reason says if the size is to blame" {
+  gauges = [
+    Gauge { name: "BEND", readings: bend, tolerance: "5%" },
+    Gauge { name: "SIZE", readings: bend, tolerance: "0.4" },
+    Gauge { name: "POOL", readings: pooled, tolerance: "1" },
+    Gauge { name: "POOR", readings: pooled, tolerance: "0.9" },
+    Gauge { name: "DEAD", readings: "400,0 404,0 420,10", tolerance: "0" },
+  ]
+  expect run_on(gauges, "--dry-run --max-breakpoints 3") == CommandResult {
+    exit_code: 1,
+    stdout: """
+      BEND  accepted  3 breakpoints of 5, largest error 0.5
+      SIZE  rejected  its table misses pressure 4 at 1000 counts by 0.5, and its tolerance is 0.4; all 5 breakpoints would meet it
+      POOL  accepted  2 breakpoints of 4, largest error 1
+      POOR  rejected  its table misses pressure 0 at 800 counts by 1, and its tolerance is 0.9
+      DEAD  rejected  its table's span of counts is 18, and must be at least 41
+      2 accepted, 3 rejected
+
+      """,
+  }
+
+  expect run_on(gauges, "--max-breakpoints 3").exit_code == 1
+  expect Peers.tables.values().map(uploaded => uploaded.sensor) == ["BEND", "POOL"]
 }
 
 test "a mistake in any file stops the run" {

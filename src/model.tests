@@ -18,6 +18,10 @@ table Scale | raw_step: Int   | pressure_step: Int      | lowest_level: Int {
 type Span = Int where 0 <= it <= 4
 data Minimums { raw: Span?, pressure: Span? }
 
+// In eighths of a level, or of a quarter of the range. A level is a quarter of most ranges.
+type Eighths = Int where 0 <= it <= 8
+type Tolerance = pressure(Eighths) | percentage(Eighths)
+
 // The most noise takes the top level out of range, and ties two levels of the finest scale.
 type Noise = Int where 0 <= it <= 4
 
@@ -30,6 +34,7 @@ pub data ModelRack {
   declared: Names,
   scales: [Scale; 4],
   minimums: [Minimums; 4],
+  tolerances: [Tolerance?; 4],
   first_run: Run,
   second_run: Run,
   max_breakpoints: Limit?,
@@ -69,6 +74,20 @@ fn ModelRack.least_spans(self, name: Name) -> Reading {
   }
 }
 
+// Returns a sensor's cell in the tolerance column, and what that means in millionths.
+fn ModelRack.tolerance(self, name: Name) -> (Text, Int?) {
+  (low, high) = @limits(name)
+  match @tolerances[Int(name)] {
+    none => ("", none)
+    some(:pressure(eighths)) => {
+      allowed = eighths * @scales[Int(name)].pressure_step / 8
+      (written(allowed), allowed)
+    }
+    some(:percentage(eighths)) =>
+      ("{written(eighths * 3_125_000)}%", Int(i128(high.pressure - low.pressure) * eighths / 32))
+  }
+}
+
 fn written(millionths: Int) -> Text {
   sign = if millionths < 0 { "-" } else { "" }
   var digits = "{millionths.abs() / 1_000_000}.{(millionths.abs() % 1_000_000).zero_pad(6)}"
@@ -77,10 +96,12 @@ fn written(millionths: Int) -> Text {
 }
 
 pub fn ModelRack.sensors_file(self) -> Text {
-  var file = "sensor,min_raw,max_raw,min_pressure,max_pressure,min_raw_span,min_pressure_span\n"
+  var file = "sensor,min_raw,max_raw,min_pressure,max_pressure,tolerance,"
+    + "min_raw_span,min_pressure_span\n"
   for name in Set.of(@declared) {
     (low, high) = @limits(name)
     file.add("{name.name},{low.raw},{high.raw},{written(low.pressure)},{written(high.pressure)}")
+    file.add(",{@tolerance(name).0}")
     (raw, pressure) = @declared_spans(name)
     file.add(",{raw.map(span => "{span}") else ""},{pressure.map(span => written(span)) else ""}\n")
   }
@@ -136,9 +157,22 @@ pub fn ModelRack.fit(self, name: Name) -> Fitted {
   }
 
   kept = thinned(breakpoints, readings, @max_breakpoints else breakpoints.size)
+  error = worst_miss(readings, kept)
+  if @tolerance(name).1 is some(allowed) and error > allowed {
+    worst = readings
+      .filter(reading => miss(reading, kept) == error)
+      .sorted_by(reading => (reading.raw, reading.pressure))[0]
+    var reason = "its table misses pressure {written(worst.pressure)} at {worst.raw} counts "
+      + "by {written(error)}, and its tolerance is {written(allowed)}"
+    if worst_miss(readings, breakpoints) <= allowed {
+      reason.add("; all {breakpoints.size} breakpoints would meet it")
+    }
+
+    fail Rejected { reason: "{reason}\n" }
+  }
+
   var file = "raw,pressure\n"
   for point in kept { file.add("{point.raw},{written(point.pressure)}\n") }
-  error = worst_miss(readings, kept)
   of_all = if kept == breakpoints { "" } else { " of {breakpoints.size}" }
   Fitted { file, summary: "{kept.size} breakpoints{of_all}, largest error {written(error)}" }
 }

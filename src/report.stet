@@ -1,7 +1,7 @@
 // What became of each sensor, in the engineer's words.
 import printf
 import web
-import ./curves { Rejection }
+import ./curves { Miss, Rejection }
 import ./gateway { ActivationFailure, UploadFailure }
 import ./sensors { Millionths, Point, format_pressure }
 
@@ -61,6 +61,7 @@ fn details(outcome: Outcome) -> Text {
     :rejected(:narrow_in_pressure(span, minimum)) =>
       "its table's span of pressure is {format_pressure(span)}, "
         + "and must be at least {format_pressure(minimum)}"
+    :rejected(:out_of_tolerance(miss)) => describe_miss(miss)
     :interrupted => "unchanged, as the run was interrupted"
     :upload_failed(failure) =>
       "unchanged, as the upload wasn't confirmed: {describe_upload(failure)}"
@@ -75,6 +76,13 @@ fn describe_fit(summary: FitSummary) -> Text {
   var size = "{summary.breakpoint_count} breakpoints"
   if summary.breakpoint_count < summary.fitted_count { size.add(" of {summary.fitted_count}") }
   "{size}, largest error {format_pressure(summary.largest_error)}"
+}
+
+fn describe_miss(miss: Miss) -> Text {
+  reason = "its table misses {describe_reading(miss.reading)} by {format_pressure(miss.error)}, "
+    + "and its tolerance is {format_pressure(miss.tolerance)}"
+  count = miss.enough_breakpoints else return reason
+  "{reason}; all {count} breakpoints would meet it"
 }
 
 fn describe_reading(reading: Point) -> Text {

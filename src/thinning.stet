@@ -31,7 +31,7 @@ fn measure(fit: [Point], ordered: [Point], start: Int, end: Int) -> Segment {
 
 // Each candidate adds the breakpoint that's furthest from the one before. More breakpoints can fit
 // the readings worse, so this returns the best candidate, which may not be the last.
-pub fn thinned(take fit: List<Point>, readings: [Point], limit: MaxBreakpoints?) -> List<Point> {
+pub fn thinned(fit: [Point], readings: [Point], limit: MaxBreakpoints?) -> List<Point> {
   proved require form_a_curve(fit)
 
   most = limit else return fit
