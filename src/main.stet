@@ -40,11 +40,12 @@ data Options {
   // CSV: sensor, min_raw, max_raw, min_pressure, max_pressure, and optionally allowed_dip,
   // min_raw_span, min_pressure_span
   sensors_file: cli.File,
-  run_files: RunFiles,                  // CSV: sensor, raw, pressure
-  gateway_url: cli.Setting?,            // the gateway's address
+  run_files: RunFiles,  // CSV: sensor, raw, pressure
+  gateway_url: cli.Setting?,  // the gateway's address
   rate: gateway.RequestsPerSecond = 2,  // the most requests to send in a second
-  max_breakpoints: MaxBreakpoints?,     // thin each table to at most this many breakpoints
-  is_dry_run: Bool,                     // fit and report, but send nothing
+  max_breakpoints: MaxBreakpoints?,  // thin each table to at most this many breakpoints
+  is_dry_run: Bool,  // fit and report, but send nothing
+  shows_tables: Bool,  // print each accepted or updated table's rows under its line
 }
 
 type RunFiles = List<cli.File> where it.size > 0
@@ -53,7 +54,8 @@ Options is cli.Cli {
   sensors_file as "SENSORS",
   run_files as "RUN",
   gateway_url as "--gateway URL",
-  is_dry_run as "--dry-run"
+  is_dry_run as "--dry-run",
+  shows_tables as "--show-tables"
 }
 
 type BadInput { message: LogLine }
@@ -124,7 +126,7 @@ fn calibrate(loaded: Rack, name: Str, destination: Gateway?, limit: MaxBreakpoin
 
   claim if result is :accepted(summary) | :updated(summary, _) {
     last curves.fit returned curve
-      and summary.breakpoint_count == curve.breakpoints.size
+      and summary.breakpoints == curve.breakpoints
       and summary.fitted_count == curve.fitted_count
       and summary.largest_error == largest_error(loaded.readings_of(name), curve.breakpoints)
   }
@@ -141,7 +143,7 @@ fn calibrate(loaded: Rack, name: Str, destination: Gateway?, limit: MaxBreakpoin
   readings = loaded.readings.get(name) else []
   curve = curves.fit(sensor, readings, limit) catch rejection { return :rejected(rejection) }
   summary = FitSummary {
-    breakpoint_count: curve.breakpoints.size,
+    breakpoints: curve.breakpoints,
     fitted_count: curve.fitted_count,
     largest_error: largest_error(readings, curve.breakpoints),
   }
@@ -163,13 +165,13 @@ fn calibrate_all(loaded: Rack, destination: Gateway?, options: Options) -> u8 {
   claim before calibrate(_, name, _, _) { loaded.names().get(calibrate.calls.size) == name }
   claim calibrate.calls.size == loaded.names().size
 
-  // The report is a line for each of those outcomes, and then their totals.
+  // The report is an entry for each of those outcomes, and then their totals.
   claim Console.print.calls.size == loaded.names().size + 1
   claim before Console.print(text) {
     if loaded.names().get(Console.print.calls.size) is some(name) {
       last calibrate(_, calibrated, _, _) returned outcome
         and calibrated == name
-        and report.is_line_for(text, name, outcome)
+        and report.is_entry_for(text, name, outcome, options.shows_tables)
     } else {
       report.are_totals(text, statuses_so_far(), is_dry_run: destination is none)
     }
@@ -194,7 +196,7 @@ fn calibrate_all(loaded: Rack, destination: Gateway?, options: Options) -> u8 {
     }
 
     outcome = calibrate(loaded, name, destination, options.max_breakpoints)
-    Console.print(report.line(name, name_width, outcome))
+    Console.print(report.entry(name, name_width, outcome, options.shows_tables))
     statuses.push(report.status_of(outcome))
   }
 

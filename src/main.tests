@@ -337,6 +337,89 @@ test "the thinned table is held to the tolerance, and the reason says if the siz
   expect Peers.tables.values().map(uploaded => uploaded.sensor) == ["BEND", "POOL"]
 }
 
+test "a dry run shows each accepted table's rows, and none for a rejected one" {
+  gauges = [
+    Gauge { name: "BEND", readings: bend },
+    Gauge { name: "BACK", readings: "0,0 1000,5 2000,4 3000,9 4000,10" },
+    Gauge { name: "FITS", readings: "0,0 2000,5 4000,10" },
+    Gauge { name: "LINE", readings: "0,0 1000,2.5 2000,5 3000,7.5 4000,10" },
+  ]
+  expect run_on(gauges, "--dry-run --max-breakpoints 3 --show-tables") == CommandResult {
+    exit_code: 1,
+    stdout: """
+      BEND  accepted  3 breakpoints of 5, largest error 0.5
+          0,0
+          2000,7
+          4000,10
+      BACK  rejected  it doubles back from pressure 5 at 1000 counts to pressure 4 at 2000 counts
+      FITS  accepted  3 breakpoints, largest error 0
+          0,0
+          2000,5
+          4000,10
+      LINE  accepted  2 breakpoints of 5, largest error 0
+          0,0
+          4000,10
+      3 accepted, 1 rejected
+
+      """,
+  }
+}
+
+test "the rows show which breakpoints were kept" {
+  gauges = [
+    Gauge { name: "TIED", readings: "0,0 1000,4 2000,7 3000,9" },
+    Gauge { name: "WAVY", readings: wavy },
+    Gauge { name: "POOL", readings: pooled },
+  ]
+  expect run_on(gauges, "--dry-run --max-breakpoints 3 --show-tables") == CommandResult {
+    stdout: """
+      TIED  accepted  3 breakpoints of 4, largest error 0.5
+          0,0
+          1000,4
+          3000,9
+      WAVY  accepted  2 breakpoints of 6, largest error 2
+          0,0
+          2500,10
+      POOL  accepted  2 breakpoints of 4, largest error 1
+          400,0
+          3400,7.5
+      3 accepted, 0 rejected
+
+      """,
+  }
+}
+
+test "an error equal to the tolerance is enough, and a table that misses it isn't shown" {
+  scattered = "400,0 2010,5 1990,5 3600,10"
+  gauges = [
+    Gauge { name: "EVEN", readings: scattered, tolerance: "0.03125" },
+    Gauge { name: "OVER", readings: scattered, tolerance: "0.031249" },
+    Gauge { name: "NONE", readings: scattered },
+    Gauge { name: "ZERO", readings: scattered, tolerance: "0" },
+    Gauge { name: "TRUE", readings: "400,0 3600,10", tolerance: "0" },
+  ]
+  expect run_on(gauges, "--dry-run --show-tables") == CommandResult {
+    exit_code: 1,
+    stdout: """
+      EVEN  accepted  3 breakpoints, largest error 0.03125
+          400,0
+          2000,5
+          3600,10
+      OVER  rejected  its table misses pressure 5 at 1990 counts by 0.03125, and its tolerance is 0.031249
+      NONE  accepted  3 breakpoints, largest error 0.03125
+          400,0
+          2000,5
+          3600,10
+      ZERO  rejected  its table misses pressure 5 at 1990 counts by 0.03125, and its tolerance is 0
+      TRUE  accepted  2 breakpoints, largest error 0
+          400,0
+          3600,10
+      3 accepted, 2 rejected
+
+      """,
+  }
+}
+
 test "a mistake in any file stops the run" {
   with_rack(() => {
     write_file("bad.csv", "{columns}\nA,1,1\nA,x,1\n")
@@ -656,6 +739,7 @@ fn check_sensor(rack: ModelRack, name: model.Name, is_dry_run: Bool) -> (Text, T
 test "any rack's report, exit code and tables match a plain model" (
   rack: ModelRack,
   faults: List<(model.Name, Fault)>,
+  shows_tables: Bool,
 ) {
   is_dry_run = each(true, false)
   for (name, fault) in faults.first_items(2) { Peers.set_fault(name.name, fault) }
@@ -666,20 +750,28 @@ test "any rack's report, exit code and tables match a plain model" (
     var arguments = "sensors.csv up.csv down.csv"
     if is_dry_run { arguments.add(" --dry-run") }
     if rack.max_breakpoints is some(limit) { arguments.add(" --max-breakpoints {limit}") }
+    if shows_tables { arguments.add(" --show-tables") }
     run = push(arguments)
 
     names = rack.names()
-    lines = run.stdout.lines()
+    lines = run.stdout.lines().filter(line => not line.starts_with(" "))
     expect lines.size == names.size + 1 and run.stderr == ""
     if is_dry_run { expect Peers.arrivals.is_empty() }
 
     var counts = Map.of(["accepted", "updated", "rejected", "failed"], status => ("{status}", 0))
+    var whole_report = ""
     for at, name in names {
       (status, details) = check_sensor(rack, name, is_dry_run)
       expect "{lines[at]}\n".starts_with("{name.name}  {status.pad_end(8)}  {details}")
       counts.increment(status)
+
+      whole_report.add("{lines[at]}\n")
+      if shows_tables and status is "accepted" | "updated" {
+        for row in rack.fit(name).file.lines()[1..] { whole_report.add("    {row}\n") }
+      }
     }
 
+    expect run.stdout == "{whole_report}{lines[names.size]}\n"
     expect lines[names.size]
       == if is_dry_run {
         "{counts["accepted"]} accepted, {counts["rejected"]} rejected"

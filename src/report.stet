@@ -4,8 +4,9 @@ import web
 import ./curves { Miss, Rejection }
 import ./gateway { ActivationFailure, UploadFailure }
 import ./sensors { Millionths, Point, format_pressure }
+import ./tables
 
-pub data FitSummary { breakpoint_count: Int, fitted_count: Int, largest_error: Millionths }
+pub data FitSummary { breakpoints: List<Point>, fitted_count: Int, largest_error: Millionths }
 
 pub type Outcome =
   | accepted(FitSummary)  // only in a dry run
@@ -27,11 +28,21 @@ pub table status_of(outcome: Outcome) -> Status {
 
 const max_quoted_bytes = 200
 
-pub spec fn is_line_for(text: [u8], name: Str, outcome: Outcome) -> Bool {
-  any width: Int { text == line(name, width, outcome) }
+pub spec fn is_entry_for(text: [u8], name: Str, outcome: Outcome, shows_tables: Bool) -> Bool {
+  any width: Int { text == entry(name, width, outcome, shows_tables) }
 }
 
-pub fn line(name: Str, name_width: Int, outcome: Outcome) -> Text {
+// Returns a sensor's line, followed by any rows that are shown for it.
+pub fn entry(name: Str, name_width: Int, outcome: Outcome, shows_tables: Bool) -> Text {
+  var text = line(name, name_width, outcome)
+  if shows_tables and outcome is :accepted(summary) | :updated(summary, _) {
+    for point in summary.breakpoints { text.add("\n    {tables.row(point)}") }
+  }
+
+  text
+}
+
+fn line(name: Str, name_width: Int, outcome: Outcome) -> Text {
   claim not result.has('\n')
   claim result.starts_with(
     printf.replace_control_chars(name).pad_end(name_width) + "  " + status_of(outcome).name
@@ -73,8 +84,8 @@ fn details(outcome: Outcome) -> Text {
 }
 
 fn describe_fit(summary: FitSummary) -> Text {
-  var size = "{summary.breakpoint_count} breakpoints"
-  if summary.breakpoint_count < summary.fitted_count { size.add(" of {summary.fitted_count}") }
+  var size = "{summary.breakpoints.size} breakpoints"
+  if summary.breakpoints.size < summary.fitted_count { size.add(" of {summary.fitted_count}") }
   "{size}, largest error {format_pressure(summary.largest_error)}"
 }
 

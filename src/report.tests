@@ -1,3 +1,5 @@
+import ./points { points }
+
 test "a reply without the right receipt is explained" {
   unconfirmed = "A  failed    unchanged, as the upload wasn't confirmed"
   expect line("A", 1, :upload_failed(:no_receipt))
@@ -12,7 +14,7 @@ test "a request that the gateway's Retry-After held back is explained" {
 }
 
 test "neither a name nor a table's id can forge a line" {
-  summary = FitSummary { breakpoint_count: 2, fitted_count: 2, largest_error: 0 }
+  summary = FitSummary { breakpoints: points([(0, 0), (9, 9)]), fitted_count: 2, largest_error: 0 }
   expect line("é\r", 3, :updated(summary, "t1\nB  updated"))
     == "é\u{fffd}   updated   table t1\u{fffd}B  updated, 2 breakpoints, largest error 0"
 }

@@ -2,7 +2,7 @@
 import ./curves { Curve }
 import ./sensors { Point, format_pressure, spells_pressure }
 
-spec fn spells_row(line: [u8], point: Point) -> Bool {
+pub spec fn spells_row(line: [u8], point: Point) -> Bool {
   cells = line.parts(',')
   cells.size == 2
     and parsed_int(cells[0]) == point.raw
@@ -18,7 +18,7 @@ pub spec fn spells_table(file: [u8], breakpoints: [Point]) -> Bool {
     and lines[lines.size - 1] == ""
 }
 
-fn row(point: Point) -> Text {
+pub fn row(point: Point) -> Text {
   claim spells_row(result, point) and not result.has('\n')
 
   "{point.raw},{format_pressure(point.pressure)}"
