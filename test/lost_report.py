@@ -34,7 +34,7 @@ server = http.server.HTTPServer(("127.0.0.1", int(os.environ["PORT"])), Gateway)
 threading.Thread(target=server.serve_forever, daemon=True).start()
 
 
-def push(first, top_counts, output):
+def push(first, top_counts, output, options):
     with open("sensors.csv", "w") as sensors:
         sensors.write(f"sensor,min_raw,max_raw,min_pressure,max_pressure\n{first},0,9,0,9\nLAST,0,9,0,9\n")
     with open("run.csv", "w") as run:
@@ -42,17 +42,18 @@ def push(first, top_counts, output):
 
     activated.clear()
     url = f"http://127.0.0.1:{server.server_port}"
-    command = [os.environ["PROGRAM"], "--gateway", url, "--rate", "20", "sensors.csv", "run.csv"]
+    command = [os.environ["PROGRAM"], "--gateway", url, "--rate", "20", *options, "sensors.csv", "run.csv"]
     result = subprocess.run(command, stdout=output, timeout=60)
     print(first, result.returncode, activated)
     return result.returncode, activated
 
 
-with open("/dev/full", "w") as full_disk:
-    assert push("SOUND", 9, full_disk) == (101, ["SOUND", "LAST"])
-    assert push("REJECTED", 10, full_disk) == (1, ["LAST"])
-    assert push("REFUSED", 9, full_disk) == (3, ["LAST"])
+for options in [], ["--show-tables"]:
+    with open("/dev/full", "w") as full_disk:
+        assert push("SOUND", 9, full_disk, options) == (101, ["SOUND", "LAST"])
+        assert push("REJECTED", 10, full_disk, options) == (1, ["LAST"])
+        assert push("REFUSED", 9, full_disk, options) == (3, ["LAST"])
 
-read_end, closed_pipe = os.pipe()
-os.close(read_end)
-assert push("SOUND", 9, closed_pipe) == (-signal.SIGPIPE, ["SOUND"])  # A shell shows this as 141.
+    read_end, closed_pipe = os.pipe()
+    os.close(read_end)
+    assert push("SOUND", 9, closed_pipe, options) == (-signal.SIGPIPE, ["SOUND"])  # A shell shows this as 141.

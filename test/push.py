@@ -90,17 +90,22 @@ server = http.server.ThreadingHTTPServer(("127.0.0.1", int(os.environ["PORT"])),
 threading.Thread(target=server.serve_forever, daemon=True).start()
 
 url = f"http://127.0.0.1:{server.server_port}"
-command = [os.environ["PROGRAM"], "--gateway", url, "--rate", str(RATE), "sensors.csv", "run.csv"]
+command = [os.environ["PROGRAM"], "--gateway", url, "--rate", str(RATE), "--show-tables", "sensors.csv", "run.csv"]
 result = subprocess.run(command, capture_output=True, text=True, timeout=120)
-print(result.stdout, result.stderr)
+*entries, totals = result.stdout.replace("\n    ", ";").splitlines()
+lines = [entry.split(";")[0] for entry in entries]
+print(*lines, totals, result.stderr, sep="\n")
 
-*lines, totals = result.stdout.splitlines()
 expected = dict.fromkeys(stepped + ["SWEEP"], "updated") | {REFUSED: "failed", CORRUPTED: "failed", REVERSED: "rejected"}
 assert [tuple(line.split()[:2]) for line in lines] == list(expected.items())
 assert (result.returncode, totals, result.stderr) == (3, "46 updated, 1 rejected, 2 failed", "")
 assert set(active) == {name for name, status in expected.items() if status == "updated"}
 assert all(sensor != REVERSED for sensor, _ in tables.values())
 assert all(later - earlier > 1 for earlier, later in zip(arrivals, arrivals[RATE:]))
+
+for entry in entries:
+    shown = [row.split(",") for row in entry.split(";")[1:]]
+    assert [(int(raw), float(pressure)) for raw, pressure in shown] == active.get(entry.split()[0], [])
 
 sweep = active.pop("SWEEP")
 assert len(sweep) > SWEEP_READINGS / 10
