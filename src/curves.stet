@@ -124,6 +124,7 @@ pub fn fit(sensor: Sensor, readings: [Point], limit: MaxBreakpoints? = none) -> 
       and result.fitted_count == pooling.breakpoints(readings).size
   }
 
+  claim if succeeds { meets_tolerance(result.breakpoints, readings, sensor) }
   claim if succeeds { never_reverses(readings, sensor.allowed_dip) }
   claim if succeeds {
     every reading in readings { is_in_range(reading, sensor) }
@@ -169,7 +170,7 @@ pub fn fit(sensor: Sensor, readings: [Point], limit: MaxBreakpoints? = none) -> 
     readings.has(stray) and not is_in_range(stray, sensor)
   }
 
-  // A span is only the reason if no other applies, and counts come before pressure.
+  // A span is only the reason if none above applies, and counts come before pressure.
   claim if fails Rejection.narrow_in_counts(_, _) or fails Rejection.narrow_in_pressure(_, _) {
     (every reading in readings { is_in_range(reading, sensor) })
       and never_reverses(readings, sensor.allowed_dip)
@@ -187,6 +188,23 @@ pub fn fit(sensor: Sensor, readings: [Point], limit: MaxBreakpoints? = none) -> 
       and minimum == sensor.min_pressure_span
       and span < minimum
       and raw_span_of(pooling.breakpoints(readings)) >= sensor.min_raw_span
+  }
+
+  // The tolerance comes last, and its reason is true of the table that would have been uploaded.
+  claim if fails Rejection.out_of_tolerance(miss) {
+    whole = pooling.breakpoints(readings)
+    refused = thinned(whole, readings, limit)
+    (every reading in readings { is_in_range(reading, sensor) })
+      and never_reverses(readings, sensor.allowed_dip)
+      and whole.size >= 2
+      and spans_enough(whole, sensor)
+      and readings.has(miss.reading)
+      and (every reading in readings { distances.is_no_worse(reading, miss.reading, refused) })
+      and miss.error == distance(miss.reading, refused)
+      and sensor.tolerance == miss.tolerance
+      and miss.error > miss.tolerance
+      and miss.enough_breakpoints
+        == if meets_tolerance(whole, readings, sensor) { whole.size } else { none }
   }
 
   if readings.is_empty() { fail Rejection.no_readings }

@@ -62,9 +62,18 @@ pub fn largest_error(readings: [Point], breakpoints: [Point]) -> Millionths {
   readings.map(reading => distance(reading, breakpoints)).max() else 0
 }
 
-// Returns the reading that the curve fits worst: on a tie the lowest in counts, then in pressure.
+// On a tie, the worse reading is the lower in counts, and then in pressure.
+pub spec fn is_no_worse(reading: Point, worst: Point, breakpoints: [Point]) -> Bool {
+  form_a_curve(breakpoints)
+    and (distance(reading, breakpoints) < distance(worst, breakpoints)
+      or (distance(reading, breakpoints) == distance(worst, breakpoints)
+        and (worst.raw, worst.pressure) <= (reading.raw, reading.pressure)))
+}
+
 pub fn worst_reading(readings: [Point], breakpoints: [Point]) -> Point {
   proved require form_a_curve(breakpoints) and not readings.is_empty()
+  claim readings.has(result)
+  claim every reading in readings { is_no_worse(reading, result, breakpoints) }
 
   readings.min_by(reading => (-distance(reading, breakpoints), reading.raw, reading.pressure))
     else panic("there's a reading")

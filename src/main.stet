@@ -8,6 +8,7 @@ import tasks
 import ./curves
 import ./distances { largest_error }
 import ./gateway { Gateway }
+import ./pooling
 import ./rack { Rack }
 import ./report { FitSummary, Outcome, Status }
 import ./thinning { MaxBreakpoints }
@@ -26,6 +27,13 @@ claim never uses network except [Gateway.post]
 // A dry run sends nothing.
 claim before Gateway.upload(_, _) {
   any cli.read<Options>(_, _, _, _, _) returned options { not options.is_dry_run }
+}
+
+// No table is too large for the gateway.
+claim before Gateway.upload(_, curve) {
+  any cli.read<Options>(_, _, _, _, _) returned options {
+    if options.max_breakpoints is some(most) { curve.breakpoints.size <= most }
+  }
 }
 
 // Every request is made for a sensor of the rack that was read, so `calibrate`'s claims cover it.
@@ -93,8 +101,8 @@ fn chosen_gateway(options: Options) -> Gateway? {
 
 fn calibrate(loaded: Rack, name: Str, destination: Gateway?, limit: MaxBreakpoints?) -> Outcome {
   // What's pushed for a name is the fit of that sensor's own limits and readings.
-  claim before curves.fit(sensor, readings, _) {
-    loaded.sensors.get(name) == sensor and readings == loaded.readings_of(name)
+  claim before curves.fit(sensor, readings, most) {
+    loaded.sensors.get(name) == sensor and readings == loaded.readings_of(name) and most == limit
   }
 
   claim before Gateway.upload(_, curve) {
@@ -102,6 +110,21 @@ fn calibrate(loaded: Rack, name: Str, destination: Gateway?, limit: MaxBreakpoin
   }
 
   claim before Gateway.activate(_, stored) { stored.sensor == name }
+
+  // What's uploaded meets the declared tolerance, and has only the fit's own breakpoints.
+  claim before Gateway.upload(_, curve) {
+    loaded.sensors.get(name) is some(sensor)
+      and curves.meets_tolerance(curve.breakpoints, loaded.readings_of(name), sensor)
+      and thinning.is_taken_from(curve.breakpoints, pooling.breakpoints(loaded.readings_of(name)))
+  }
+
+  // The breakpoints that the report shows are those of the table that was activated.
+  claim if result is :updated(summary, _) {
+    last Gateway.upload(_, curve) returned stored
+      and last Gateway.activate(_, activated) returned _
+      and activated == stored
+      and summary.breakpoints == curve.breakpoints
+  }
 
   claim (result is :updated(_, _)) == Gateway.activate returned _
   claim if result is :interrupted | :upload_failed(_) | :rejected(_) | :undeclared {
@@ -164,6 +187,7 @@ fn calibrate_all(loaded: Rack, destination: Gateway?, options: Options) -> u8 {
   // Each of the rack's names is calibrated once, in order.
   claim before calibrate(_, name, _, _) { loaded.names().get(calibrate.calls.size) == name }
   claim calibrate.calls.size == loaded.names().size
+  claim before calibrate(_, _, _, limit) { limit == options.max_breakpoints }
 
   // The report is an entry for each of those outcomes, and then their totals.
   claim Console.print.calls.size == loaded.names().size + 1
@@ -210,10 +234,12 @@ fn main() -> u8 {
   // Sound options and files always lead to a report.
   claim if chosen_gateway returned _ and read_rack returned _ { calibrate_all.calls.size == 1 }
 
-  // Nothing but --dry-run makes a run a dry one.
-  claim before calibrate_all(_, destination, _) {
+  // Nothing but --dry-run makes a run a dry one, and the options for tables are passed on as given.
+  claim before calibrate_all(_, destination, given) {
     last cli.read<Options>(_, _, _, _, _) returned options
       and (destination is none) == options.is_dry_run
+      and given.max_breakpoints == options.max_breakpoints
+      and given.shows_tables == options.shows_tables
   }
 
   options = cli.read<Options>("calpush") catch e { return cli.report(e) }

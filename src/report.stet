@@ -32,11 +32,40 @@ pub spec fn is_entry_for(text: [u8], name: Str, outcome: Outcome, shows_tables: 
   any width: Int { text == entry(name, width, outcome, shows_tables) }
 }
 
+spec fn is_indented_row(text: [u8], point: Point) -> Bool {
+  text.starts_with("    ") and tables.spells_row(text[4..], point)
+}
+
+fn indented_row(point: Point) -> Text {
+  claim is_indented_row(result, point) and not result.has('\n')
+
+  "    {tables.row(point)}"
+}
+
+// After its first line, the text has exactly these breakpoints.
+spec fn has_rows(text: [u8], breakpoints: [Point]) -> Bool {
+  lines = text.parts('\n')
+  lines.size == breakpoints.size + 1
+    and every i, point in breakpoints { is_indented_row(lines[i + 1], point) }
+}
+
 // Returns a sensor's line, followed by any rows that are shown for it.
 pub fn entry(name: Str, name_width: Int, outcome: Outcome, shows_tables: Bool) -> Text {
+  claim result.parts('\n')[0] == line(name, name_width, outcome)
+  claim match outcome {
+    :accepted(summary) | :updated(summary, _) if shows_tables =>
+      has_rows(result, summary.breakpoints)
+    else => result == line(name, name_width, outcome)
+  }
+
   var text = line(name, name_width, outcome)
   if shows_tables and outcome is :accepted(summary) | :updated(summary, _) {
-    for point in summary.breakpoints { text.add("\n    {tables.row(point)}") }
+    for at, point in summary.breakpoints {
+      invariant text.parts('\n')[0] == line(name, name_width, outcome)
+      invariant has_rows(text, summary.breakpoints[..at])
+
+      text.add("\n{indented_row(point)}")
+    }
   }
 
   text

@@ -5,12 +5,41 @@ import ./sensors { Millionths, Point }
 
 pub type MaxBreakpoints = Int where 2 <= it <= 1024
 
+// No breakpoint was moved or invented, and the first and last were kept.
+pub spec fn is_taken_from(kept: [Point], fit: [Point]) -> Bool {
+  kept.first() == fit.first()
+    and kept.last() == fit.last()
+    and every point in kept { fit.has(point) }
+}
+
 // A breakpoint that a candidate leaves out, by its position in the fit.
 data Omission { at: Int, distance: Millionths }
 
 // The part of a candidate between two neighboring breakpoints, by their positions in the fit.
 // Adding a breakpoint changes only one segment, so the others needn't be measured again.
 data Segment { start: Int, end: Int, furthest: Omission?, largest_error: Millionths }
+
+spec fn lies_in(segment: Segment, fit: [Point]) -> Bool {
+  0 <= segment.start < segment.end < fit.size
+    and if segment.furthest is some(omission) { segment.start < omission.at < segment.end }
+}
+
+// The segments run from the fit's first breakpoint to its last, in order.
+spec fn form_a_candidate(segments: [Segment], fit: [Point]) -> Bool {
+  segments.first()?.start == 0
+    and segments.last()?.end == fit.size - 1
+    and (every segment in segments { lies_in(segment, fit) })
+    and every i in 0..segments.size {
+      every j in i + 1..segments.size { segments[i].end <= segments[j].start }
+    }
+}
+
+fn breakpoints_of(segments: [Segment], fit: [Point]) -> List<Point> {
+  proved require form_a_curve(fit) and form_a_candidate(segments, fit)
+  claim result.size == segments.size + 1 and form_a_curve(result) and is_taken_from(result, fit)
+
+  segments.map(segment => fit[segment.start]) + [fit[fit.size - 1]]
+}
 
 // `ordered` has the readings in order of counts. The outer segments get those beyond the fit's
 // ends.
@@ -33,14 +62,24 @@ fn measure(fit: [Point], ordered: [Point], start: Int, end: Int) -> Segment {
 // the readings worse, so this returns the best candidate, which may not be the last.
 pub fn thinned(fit: [Point], readings: [Point], limit: MaxBreakpoints?) -> List<Point> {
   proved require form_a_curve(fit)
+  claim if limit is some(most) and fit.size > most {
+    2 <= result.size <= most
+  } else {
+    result == fit
+  }
+
+  claim form_a_curve(result) and is_taken_from(result, fit)
 
   most = limit else return fit
   if fit.size <= most { return fit }
 
   ordered = pooling.in_fitting_order(readings)
   var segments: List<Segment> = [measure(fit, ordered, 0, fit.size - 1)]
-  var best: List<Point> = [fit[0], fit[fit.size - 1]], least_error = segments[0].largest_error
+  var best = breakpoints_of(segments, fit), least_error = segments[0].largest_error
   while segments.size + 1 < most and least_error > 0 {
+    invariant form_a_candidate(segments, fit)
+    invariant 2 <= best.size <= most and form_a_curve(best) and is_taken_from(best, fit)
+
     // A tie goes to the first, which is the lowest in counts. A segment with nothing to add is
     // last.
     at = segments.find_max_by(segment => segment.furthest?.distance else -1)
@@ -52,7 +91,7 @@ pub fn thinned(fit: [Point], readings: [Point], limit: MaxBreakpoints?) -> List<
 
     error = segments.map(segment => segment.largest_error).max() else 0
     if error < least_error {
-      best = [fit[0]] + segments.map(segment => fit[segment.end])
+      best = breakpoints_of(segments, fit)
       least_error = error
     }
   }
