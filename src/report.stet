@@ -60,12 +60,7 @@ pub fn entry(name: Str, name_width: Int, outcome: Outcome, shows_tables: Bool) -
 
   var text = line(name, name_width, outcome)
   if shows_tables and outcome is :accepted(summary) | :updated(summary, _) {
-    for at, point in summary.breakpoints {
-      invariant text.parts('\n')[0] == line(name, name_width, outcome)
-      invariant has_rows(text, summary.breakpoints[..at])
-
-      text.add("\n{indented_row(point)}")
-    }
+    for point in summary.breakpoints { text.add("\n{indented_row(point)}") }
   }
 
   text

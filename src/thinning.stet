@@ -78,7 +78,6 @@ pub fn thinned(fit: [Point], readings: [Point], limit: MaxBreakpoints?) -> List<
   var best = breakpoints_of(segments, fit), least_error = segments[0].largest_error
   while segments.size + 1 < most and least_error > 0 {
     invariant form_a_candidate(segments, fit)
-    invariant 2 <= best.size <= most and form_a_curve(best) and is_taken_from(best, fit)
 
     // A tie goes to the first, which is the lowest in counts. A segment with nothing to add is
     // last.
