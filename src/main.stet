@@ -46,7 +46,8 @@ claim before calibrate(loaded, _, _, _) {
 // Fits a calibration curve to each sensor's reference runs, and pushes it to the gateway.
 data Options {
   // CSV: sensor, min_raw, max_raw, min_pressure, max_pressure, and optionally allowed_dip,
-  // min_raw_span, min_pressure_span
+  // min_raw_span, min_pressure_span, tolerance. A sensor is rejected if its table misses a reading
+  // by more than its tolerance, which is a pressure (0.05) or a percentage of its range (0.25%)
   sensors_file: cli.File,
   run_files: RunFiles,  // CSV: sensor, raw, pressure
   gateway_url: cli.Setting?,  // the gateway's address

@@ -525,6 +525,13 @@ test "quoted cells on one line are read, and the sensors file needs no final lin
   })
 }
 
+test "the help describes the size, the tolerance and the rows" {
+  with_rack(() => {
+    help = run_command("--help").stdout
+    expect help.contains(each("--max-breakpoints N", "2 to 1024", "tolerance", "--show-tables"))
+  })
+}
+
 test "the gateway's address is required, and has to be a URL" {
   with_rack(() => {
     expect run_command("sensors.csv up.csv")
