@@ -59,7 +59,8 @@ None.
 - After Ctrl-C, SIGTERM or SIGHUP nothing more is sent. The report is finished, with the remaining
   accepted sensors as failed, and the program ends by that signal. If the report takes over 5 s
   more, or a second Ctrl-C comes, it's cut short. The remaining sensors are still fitted, so 5 s is
-  enough for about 25 million readings. While the files are still being read, there's no report.
+  enough for about 25 million readings, or far fewer if they're thinned. While the files are still
+  being read, there's no report.
 - If the report can't be written, as on a full disk, the push carries on. The exit code is then 101
   in place of 0, and 1 and 3 are kept. But a closed pipe, as after `| head`, ends the program by
   SIGPIPE at its next line, and the remaining sensors aren't pushed.

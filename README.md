@@ -1,7 +1,7 @@
 # calpush
 Fits a rising, piecewise-linear calibration curve to each pressure sensor's reference runs, rejects
-the fits that double back or span too little, uploads the others to an instrument gateway and
-switches each sensor to its new table.
+the fits that double back, span too little or miss their tolerance, uploads the others to an
+instrument gateway and switches each sensor to its new table.
 
 Build it with `stet release -o out/calpush`, and keep the files in out/ together. Then look at the
 fits, without sending anything:
@@ -10,6 +10,20 @@ fits, without sending anything:
     PT-101  accepted  3 breakpoints, largest error 0.012315
     PT-102  rejected  it doubles back from pressure 7.5 at 2140 counts to pressure 5 at 2210 counts
     PT-103  accepted  3 breakpoints, largest error 0.023036
+    2 accepted, 1 rejected
+
+With `--show-tables`, each `accepted` or `updated` line is followed by its table's rows, as in the
+uploaded file, indented by four spaces. `--max-breakpoints` thins each table to what the gateway can
+hold.
+
+    $ out/calpush --dry-run --show-tables --max-breakpoints 2 examples/sensors.csv examples/run.csv
+    PT-101  accepted  2 breakpoints of 3, largest error 0.053435
+        411,0
+        3686,10
+    PT-102  rejected  it doubles back from pressure 7.5 at 2140 counts to pressure 5 at 2210 counts
+    PT-103  accepted  2 breakpoints of 3, largest error 0.03816
+        398,0
+        3702,10
     2 accepted, 1 rejected
 
 To push them, give your gateway's address. `--rate` is the most requests to send in a second, and is
@@ -37,7 +51,7 @@ columns are ignored. Counts are whole numbers. Pressures have up to six decimal 
 that the gateway expects for that sensor.
 
 - **Sensors:** `sensor,min_raw,max_raw,min_pressure,max_pressure`, and optionally `allowed_dip`,
-  `min_raw_span` and `min_pressure_span`.
+  `min_raw_span`, `min_pressure_span` and `tolerance`.
 - **Runs:** `sensor,raw,pressure`, with the readings in any order.
 
 Either kind of file is refused if any cell holds a line break, even in the header or an ignored
@@ -63,12 +77,43 @@ A fit is rejected if:
 - none of those applies, but its table spans fewer counts than `min_raw_span`, or else less pressure
   than `min_pressure_span`. A span is the last breakpoint's value minus the first's, and equal is
   enough.
+- none of those applies, but its table, after any thinning, has a largest error above the sensor's
+  `tolerance`. Equal is enough.
 
 A minimum span that's missing or blank is a hundredth of that declared range's width, rounded up to
 a whole count or a millionth. For 0 to 4095 counts and 0 to 10 pressure, that's 41 and 0.1. A
 minimum of 0 turns its check off. One that's negative, or above its range's width, is a mistake in
 the file. The minimums catch a dead sensor, or noise at one set pressure, but **a faulty sensor that
 spans enough still passes.**
+
+## A table's size
+`--max-breakpoints N` takes 2 to 1024. Without it, or if a fit has N breakpoints or fewer, the table
+is the whole fit. Otherwise it's thinned:
+
+1. The first candidate has only the fit's first and last breakpoints.
+2. Each next one adds the fit's breakpoint whose pressure is furthest from the previous candidate's
+   curve, or the lowest in counts on a tie. The last candidate has N.
+3. The table is the candidate with the smallest largest error over all the sensor's readings, or the
+   shortest on a tie. So it may have fewer than N.
+
+The report then says, for instance, `3 breakpoints of 47, largest error 0.5`. That error, the
+uploaded file and its metadata are those of the thinned table. **Another choice of N breakpoints may
+fit better.**
+
+Two hundred sweeps of 10,000 readings are thinned to 32 in a second or two. Thinning them to 1024
+takes about as long if they're noisy, but up to 40 s if they're straight, with a regular ripple.
+
+## Tolerance
+A `tolerance` is a pressure, such as `0.05`, or a percentage of the width of the declared pressure
+range, such as `0.25%` or `0.25 %`. A percentage has up to six decimal places, and its result is
+rounded down to a millionth. A missing column or a blank cell means no check, and 0 demands an exact
+fit. One that's unreadable, negative, over 100% or above the range's width is a mistake in the file.
+
+The reason for a rejection names the worst reading, and on a tie the lowest in counts, then in
+pressure: `its table misses pressure 4 at 1000 counts by 0.5, and its tolerance is 0.4`. If it ends
+`; all 5 breakpoints would meet it`, the whole fit would have passed, and the size is to blame.
+
+**A tolerance can't catch a mistyped reference pressure that the table passes through.**
 
 ## The gateway's API
 1. `POST /tables` takes a multipart form. Its file `table` is CSV, with the columns `raw,pressure`.
@@ -90,6 +135,8 @@ JSON, forms and HTTP, as given. They don't say that a run can't crash or run out
 - Nothing is sent unless every run file, as it was read, ends with a line break.
 - A sensor's minimum spans are those in its row, or else a hundredth of its ranges, rounded up. They
   are never negative, or wider than its ranges.
+- A sensor's tolerance is the pressure in its row, or that percentage of its range's width, rounded
+  down. It's never negative, or wider than the range. Reading the cell's text is only tested.
 
 That sound files aren't refused is only tested.
 
@@ -100,19 +147,28 @@ That sound files aren't refused is only tested.
   Nor are readings that all fit in a range narrower than one of the minimum spans.
 - A sound run is always accepted. That's one that is in range, doesn't double back, has more
   pressure in every reading at its highest counts than in any at its lowest, and gives a table that
-  spans its sensor's minimums.
+  spans its sensor's minimums and, after any thinning, is within its tolerance.
 - A fit that's rejected for doubling back or for its range names readings that really do so. It's
   rejected for having no readings exactly when it has none.
 - It's rejected for not rising only if it ends no higher than it starts, and no two of its pressures
   differ by more than twice the `allowed_dip`. By default, that means that they're all the same.
-- It's rejected for a span only if no other reason applies, and for pressure only if its counts span
-  enough. The reason has the table's real span and the sensor's minimum, which is larger.
+- It's rejected for a span only if none of those reasons applies, and for pressure only if its
+  counts span enough. The reason has the table's real span and the sensor's minimum, which is
+  larger.
+- It's rejected for its tolerance only if no other reason applies. The reason has the worst reading,
+  its real distance from the table and the sensor's tolerance, which is smaller. It blames the size
+  exactly when the whole fit would have passed.
+- A fit that's within `--max-breakpoints` is kept whole. Thinning keeps the first and last
+  breakpoints, and never moves or invents one.
 - The largest error is the worst reading's distance from the curve, to the nearest millionth.
 
-That the breakpoints are the *best* fit is only tested, against the textbook formula and a model.
+That the breakpoints are the *best* fit is only tested, against the textbook formula and a model. So
+is that thinning picks the candidate that's described above.
 
 **What's sent**
 - Only an accepted curve is uploaded, and a dry run sends nothing.
+- No table is uploaded with more breakpoints than `--max-breakpoints`, or that misses any of its
+  sensor's readings by more than its tolerance.
 - The curve that's uploaded under a name was fitted from the limits in that sensor's row, and the
   readings in the rows that name it. Opening the right files and reading every row is only tested.
 - The table file reads back as exactly the curve's breakpoints, so the rules above hold of its text.
@@ -128,9 +184,12 @@ These proofs stop where a request is handed to the HTTP client. The gateway's ad
 of the JSON fields are only tested.
 
 **The report**
-- Once the options and files have been accepted, there's a report. It has exactly one line for each
-  name that's declared or has readings, and then the totals. A sensor's line begins with the name
-  and its status.
+- Once the options and files have been accepted, there's a report. Apart from tables' rows, it has
+  exactly one line for each name that's declared or has readings, and then the totals. A sensor's
+  line begins with the name and its status.
+- With `--show-tables`, an `updated` line is followed by rows that read back as exactly the
+  breakpoints of the table that was activated, and an `accepted` line by those of its table. No
+  other line has rows. That they match the file letter for letter is only tested.
 - A sensor is `updated` only if its activation got a 200, 201 or 204. It's `rejected` exactly when
   it's undeclared or its fit was rejected. Any other is `failed`, or `accepted` with `--dry-run`.
 - The totals count those statuses, and an exit code of 0, 1 or 3 follows from them as in the table
