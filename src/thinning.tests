@@ -34,6 +34,14 @@ test "candidates are judged by the readings, and not by the fit" {
   expect table_for(pooled, 3) == points([(400, 0), (3400, 7.5)])
 }
 
+test "the worst reading may be beyond either end, where no added breakpoint helps" {
+  low_stray = points([(0, 1), (10, 0), (20, 0), (30, 0), (500, 5.5), (750, 7.75), (1000, 10)])
+  high_stray =
+    low_stray.map(point => Point { raw: 1000 - point.raw, pressure: 10 - point.pressure })
+  expect table_for(low_stray, 3) == points([(15, 0.25), (1000, 10)])
+  expect table_for(high_stray, 3) == points([(0, 0), (985, 9.75)])
+}
+
 type Step = Int where 0 <= it <= 4
 type Noise = Int where -2 <= it <= 2
 data Stride { raw: Step, pressure: Step, noise: Noise }
