@@ -1,7 +1,13 @@
 # Notes
 
 ## Open questions about the spec
-None.
+- **What should `--extend` do if its line leaves the declared pressure range before `min_raw` or
+  `max_raw`?** That's common: a sensor of 0 to 10 bar that reads 0 at 410 counts would get a negative
+  pressure at 0 counts. The ticket asks for that row, but rule 2 forbids it, and rule 7 forbids
+  rejecting the sensor. Capping the pressure would take the row off the line, and so skew every value
+  in its segment. For now the row stays on the line, at the furthest whole count whose rounded
+  pressure is in range. If that's the table's own end, no row is added. The report counts such a row
+  like any other, so only the rows themselves show that a table stops short.
 
 ## Rules that must always hold
 1. In every accepted table, the breakpoints strictly increase in raw counts and never decrease in
@@ -13,15 +19,17 @@ None.
 6. The report lists every sensor once, and tells the truth about which table it's using.
 7. A sensor's table comes from its own limits and readings alone, and a sound run is never rejected.
    To be sound, a run also has to give a table that spans its sensor's minimums and, after any
-   thinning, is within its tolerance.
+   thinning and extending, is within its tolerance.
 8. Each reading and each sensor's limits come from a single line of a file, and no line is hidden
    inside another's cell.
 9. Nothing is sent if any run file ends in the middle of a line.
-10. No table is uploaded that spans less than its sensor's minimums.
+10. No table is uploaded that spans less than its sensor's minimums. Added rows don't count.
 11. No table is uploaded that misses any of its sensor's readings by more than its tolerance.
-12. No table is uploaded with more breakpoints than `--max-breakpoints`. Thinning keeps the fit's
-    first and last, and never moves or invents one.
+12. No table is uploaded with more breakpoints than `--max-breakpoints`, counting added rows.
+    Thinning keeps the fit's first and last, and never moves or invents one.
 13. The rows shown for an updated sensor are exactly those of the table that was activated.
+14. Extending only adds rows beyond a table's ends. It never moves or drops one. Without `--extend`,
+    no row is added or set aside.
 
 ## Other rules
 - The gateway's API is the one in README.md, with no sign-in. Only `--max-breakpoints` limits a
@@ -48,7 +56,8 @@ None.
 - A run file that's empty, or stops between a CR and its LF, is reported as possibly cut off. One
   that's also in the wrong encoding is reported as not UTF-8.
 - Means are rounded to whole counts and to millionths of a pressure, and a half rounds up.
-- For the largest error, the curve is taken to be flat beyond its first and last breakpoints.
+- For the largest error, the curve is taken to be flat beyond its first and last rows, which may be
+  added ones. So `--extend` can raise or lower the error of a reading beyond the fit's ends.
 - After each answer, the next request waits 1.1 s divided by the rate, or longer if the gateway's
   Retry-After asks for that. A run's first request waits too, in case another run has just ended.
 - A request is tried up to three times, for 10 s each and two minutes in all. It's tried again after
