@@ -213,3 +213,27 @@ pub fn thinned(fit: [Reading], readings: [Reading], limit: Int) -> List<Reading>
 
   candidates.sorted_by(candidate => (worst_miss(readings, candidate), candidate.size))[0]
 }
+
+// `limits` has the sensor's lowest counts and pressure, and its highest.
+pub fn extended(kept: [Reading], limits: (Reading, Reading)) -> List<Reading> {
+  (first, last) = (kept[0], kept[kept.size - 1])
+  below = [walk(first, last, limits.0.raw, limits)].filter(row => row.raw < first.raw)
+  above = [walk(last, first, limits.1.raw, limits)].filter(row => row.raw > last.raw)
+  below + kept + above
+}
+
+// Follows the line from one end of a table toward the goal, in ever smaller steps, and takes each
+// step that stays in range.
+fn walk(end: Reading, other_end: Reading, goal: Int, limits: (Reading, Reading)) -> Reading {
+  (width, height) = (i128(end.raw - other_end.raw), i128(end.pressure - other_end.pressure))
+  var reached = end
+  for power in reverse 0..42 {
+    raw = reached.raw + (goal - reached.raw).clamp(-(1 << power), 1 << power)
+    pressure = end.pressure + (2 * height * (raw - end.raw) + width).floor_div(2 * width)
+    if limits.0.pressure <= pressure <= limits.1.pressure {
+      reached = Reading { raw, pressure: Int(pressure) }
+    }
+  }
+
+  reached
+}

@@ -1,5 +1,5 @@
 import ./model
-import ./points { points }
+import ./points { modeled, points }
 
 fn table_for(readings: [Point], limit: MaxBreakpoints?) -> List<Point> {
   thinned(pooling.breakpoints(readings), readings, limit)
@@ -61,8 +61,4 @@ test "any sweep is thinned as a plain model does it, at every limit" (strides: L
     expect modeled(thinned(fit, readings, limit))
       == model.thinned(modeled(fit), modeled(readings), limit)
   }
-}
-
-fn modeled(all: [Point]) -> List<model.Reading> {
-  all.map(point => model.Reading { raw: point.raw, pressure: point.pressure.units })
 }
