@@ -1,5 +1,6 @@
 // Decides whether a sensor's readings give a curve that may be uploaded.
 import ./distances { distance, largest_error, worst_reading }
+import ./extending { extended }
 import ./pooling
 import ./sensors { Dip, Millionths, Point, PressureSpan, RawSpan, Sensor }
 import ./thinning { MaxBreakpoints, thinned }
@@ -9,6 +10,7 @@ pub type Curve {
   pub readonly sensor: Sensor,
   pub readonly breakpoints: List<Point>,
   pub readonly fitted_count: Int,  // how many breakpoints there were before thinning
+  pub readonly added_count: Int,   // how many of the breakpoints came from extending
 }
   claim @breakpoints.size >= 2
   claim every i in 1..@breakpoints.size {
@@ -117,11 +119,35 @@ fn find_reversal(readings: [Point], allowed_dip: Dip) -> (Point, Point)? {
   none
 }
 
-pub fn fit(sensor: Sensor, readings: [Point], limit: MaxBreakpoints? = none) -> Curve {
+// Extending sets two rows aside, and a fit needs two of its own.
+pub fn leaves_room(limit: MaxBreakpoints?, extends: Bool) -> Bool {
+  if extends and limit is some(most) { most >= 4 } else { true }
+}
+
+// Returns how many of a fit's own breakpoints its table may keep.
+fn room_for_fit(limit: MaxBreakpoints?, extends: Bool) -> MaxBreakpoints? {
+  proved require leaves_room(limit, extends)
+
+  if extends and limit is some(most) { most - 2 } else { limit }
+}
+
+fn rows_for(breakpoints: [Point], sensor: Sensor, extends: Bool) -> List<Point> {
+  if extends { extended(breakpoints, sensor) } else { breakpoints }
+}
+
+pub fn fit(
+  sensor: Sensor,
+  readings: [Point],
+  limit: MaxBreakpoints? = none,
+  extends: Bool = false,
+) -> Curve {
+  proved require leaves_room(limit, extends)
   claim if succeeds { result.sensor == sensor }
   claim if succeeds {
-    result.breakpoints == thinned(pooling.breakpoints(readings), readings, limit)
+    own = thinned(pooling.breakpoints(readings), readings, room_for_fit(limit, extends))
+    result.breakpoints == rows_for(own, sensor, extends)
       and result.fitted_count == pooling.breakpoints(readings).size
+      and result.added_count == result.breakpoints.size - own.size
   }
 
   claim if succeeds { meets_tolerance(result.breakpoints, readings, sensor) }
@@ -131,8 +157,8 @@ pub fn fit(sensor: Sensor, readings: [Point], limit: MaxBreakpoints? = none) -> 
   }
 
   claim if is_sound(readings, sensor) {
-    succeeds
-      == meets_tolerance(thinned(pooling.breakpoints(readings), readings, limit), readings, sensor)
+    own = thinned(pooling.breakpoints(readings), readings, room_for_fit(limit, extends))
+    succeeds == meets_tolerance(rows_for(own, sensor, extends), readings, sensor)
   }
 
   // A sensor that's stuck at one pressure never gets a table.
@@ -193,7 +219,7 @@ pub fn fit(sensor: Sensor, readings: [Point], limit: MaxBreakpoints? = none) -> 
   // The tolerance comes last, and its reason is true of the table that would have been uploaded.
   claim if fails Rejection.out_of_tolerance(miss) {
     whole = pooling.breakpoints(readings)
-    refused = thinned(whole, readings, limit)
+    refused = rows_for(thinned(whole, readings, room_for_fit(limit, extends)), sensor, extends)
     (every reading in readings { is_in_range(reading, sensor) })
       and never_reverses(readings, sensor.allowed_dip)
       and whole.size >= 2
@@ -204,7 +230,11 @@ pub fn fit(sensor: Sensor, readings: [Point], limit: MaxBreakpoints? = none) -> 
       and sensor.tolerance == miss.tolerance
       and miss.error > miss.tolerance
       and miss.enough_breakpoints
-        == if meets_tolerance(whole, readings, sensor) { whole.size } else { none }
+        == if meets_tolerance(rows_for(whole, sensor, extends), readings, sensor) {
+          whole.size
+        } else {
+          none
+        }
   }
 
   if readings.is_empty() { fail Rejection.no_readings }
@@ -239,17 +269,23 @@ pub fn fit(sensor: Sensor, readings: [Point], limit: MaxBreakpoints? = none) -> 
   prove not (stuck.covers(breakpoints[0]) and stuck.covers(breakpoints[1]))
   prove not readings.all(reading => stuck.covers(reading))
 
-  kept = thinned(breakpoints, readings, limit)
-  if sensor.tolerance is some(tolerance) and largest_error(readings, kept) > tolerance {
-    reading = worst_reading(readings, kept)
-    is_size_to_blame = largest_error(readings, breakpoints) <= tolerance
+  kept = thinned(breakpoints, readings, room_for_fit(limit, extends))
+  rows = rows_for(kept, sensor, extends)
+  if sensor.tolerance is some(tolerance) and largest_error(readings, rows) > tolerance {
+    reading = worst_reading(readings, rows)
+    is_size_to_blame = largest_error(readings, rows_for(breakpoints, sensor, extends)) <= tolerance
     fail Rejection.out_of_tolerance(Miss {
       reading,
-      error: distance(reading, kept),
+      error: distance(reading, rows),
       tolerance,
       enough_breakpoints: if is_size_to_blame { breakpoints.size } else { none },
     })
   }
 
-  Curve { sensor, breakpoints: kept, fitted_count: breakpoints.size }
+  Curve {
+    sensor,
+    breakpoints: rows,
+    fitted_count: breakpoints.size,
+    added_count: rows.size - kept.size,
+  }
 }

@@ -39,7 +39,7 @@ claim before Gateway.upload(_, curve) {
 // Every request is made for a sensor of the rack that was read, so `calibrate`'s claims cover it.
 claim never uses network except [calibrate]
 
-claim before calibrate(loaded, _, _, _) {
+claim before calibrate(loaded, _, _, _, _) {
   last read_rack returned found and identical(found, loaded)
 }
 
@@ -49,13 +49,19 @@ data Options {
   // min_raw_span, min_pressure_span, tolerance. A sensor is rejected if its table misses a reading
   // by more than its tolerance, which is a pressure (0.05) or a percentage of its range (0.25%)
   sensors_file: cli.File,
-  run_files: RunFiles,  // CSV: sensor, raw, pressure
-  gateway_url: cli.Setting?,  // the gateway's address
+  run_files: RunFiles,                  // CSV: sensor, raw, pressure
+  gateway_url: cli.Setting?,            // the gateway's address
   rate: gateway.RequestsPerSecond = 2,  // the most requests to send in a second
-  max_breakpoints: MaxBreakpoints?,  // thin each table to at most this many breakpoints
-  is_dry_run: Bool,  // fit and report, but send nothing
+  max_breakpoints: MaxBreakpoints?,     // thin each table to at most this many breakpoints
+  // carry each table on to min_raw and max_raw, along the line through its first and last
+  // breakpoints, or as far as that stays in the pressure range. The added rows are estimates, and
+  // two of --max-breakpoints are set aside for them
+  extends: Bool,
+  is_dry_run: Bool,    // fit and report, but send nothing
   shows_tables: Bool,  // print each accepted or updated table's rows under its line
 }
+  where curves.leaves_room(max_breakpoints, extends),
+    "--max-breakpoints must be at least 4 with --extend"
 
 type RunFiles = List<cli.File> where it.size > 0
 
@@ -63,6 +69,7 @@ Options is cli.Cli {
   sensors_file as "SENSORS",
   run_files as "RUN",
   gateway_url as "--gateway URL",
+  extends as "--extend",
   is_dry_run as "--dry-run",
   shows_tables as "--show-tables"
 }
@@ -100,10 +107,21 @@ fn chosen_gateway(options: Options) -> Gateway? {
   gateway.at(url, options.rate) catch e { fail BadInput { message: "--gateway: {e}" } }
 }
 
-fn calibrate(loaded: Rack, name: Str, destination: Gateway?, limit: MaxBreakpoints?) -> Outcome {
+fn calibrate(
+  loaded: Rack,
+  name: Str,
+  destination: Gateway?,
+  limit: MaxBreakpoints?,
+  extends: Bool,
+) -> Outcome {
+  proved require curves.leaves_room(limit, extends)
+
   // What's pushed for a name is the fit of that sensor's own limits and readings.
-  claim before curves.fit(sensor, readings, most) {
-    loaded.sensors.get(name) == sensor and readings == loaded.readings_of(name) and most == limit
+  claim before curves.fit(sensor, readings, most, is_extended) {
+    loaded.sensors.get(name) == sensor
+      and readings == loaded.readings_of(name)
+      and most == limit
+      and is_extended == extends
   }
 
   claim before Gateway.upload(_, curve) {
@@ -112,11 +130,16 @@ fn calibrate(loaded: Rack, name: Str, destination: Gateway?, limit: MaxBreakpoin
 
   claim before Gateway.activate(_, stored) { stored.sensor == name }
 
-  // What's uploaded meets the declared tolerance, and has only the fit's own breakpoints.
+  // What's uploaded meets the declared tolerance, and has only the fit's own breakpoints, apart
+  // from any rows that --extend puts beyond their ends.
   claim before Gateway.upload(_, curve) {
     loaded.sensors.get(name) is some(sensor)
       and curves.meets_tolerance(curve.breakpoints, loaded.readings_of(name), sensor)
-      and thinning.is_taken_from(curve.breakpoints, pooling.breakpoints(loaded.readings_of(name)))
+      and any start in 0..=curve.added_count {
+        own = curve.breakpoints[start..curve.breakpoints.size - (curve.added_count - start)]
+        thinning.is_taken_from(own, pooling.breakpoints(loaded.readings_of(name)))
+      }
+      and (extends or curve.added_count == 0)
   }
 
   // The breakpoints that the report shows are those of the table that was activated.
@@ -152,6 +175,7 @@ fn calibrate(loaded: Rack, name: Str, destination: Gateway?, limit: MaxBreakpoin
     last curves.fit returned curve
       and summary.breakpoints == curve.breakpoints
       and summary.fitted_count == curve.fitted_count
+      and summary.added_count == curve.added_count
       and summary.largest_error == largest_error(loaded.readings_of(name), curve.breakpoints)
   }
 
@@ -165,10 +189,14 @@ fn calibrate(loaded: Rack, name: Str, destination: Gateway?, limit: MaxBreakpoin
 
   sensor = loaded.sensors.get(name) else return :undeclared
   readings = loaded.readings.get(name) else []
-  curve = curves.fit(sensor, readings, limit) catch rejection { return :rejected(rejection) }
+  curve = curves.fit(sensor, readings, limit, extends) catch rejection {
+    return :rejected(rejection)
+  }
+
   summary = FitSummary {
     breakpoints: curve.breakpoints,
     fitted_count: curve.fitted_count,
+    added_count: curve.added_count,
     largest_error: largest_error(readings, curve.breakpoints),
   }
 
@@ -186,15 +214,17 @@ spec fn statuses_so_far() -> [Status] {
 // Each line is printed as soon as it's known, since a large rack takes minutes.
 fn calibrate_all(loaded: Rack, destination: Gateway?, options: Options) -> u8 {
   // Each of the rack's names is calibrated once, in order.
-  claim before calibrate(_, name, _, _) { loaded.names().get(calibrate.calls.size) == name }
+  claim before calibrate(_, name, _, _, _) { loaded.names().get(calibrate.calls.size) == name }
   claim calibrate.calls.size == loaded.names().size
-  claim before calibrate(_, _, _, limit) { limit == options.max_breakpoints }
+  claim before calibrate(_, _, _, limit, extends) {
+    limit == options.max_breakpoints and extends == options.extends
+  }
 
   // The report is an entry for each of those outcomes, and then their totals.
   claim Console.print.calls.size == loaded.names().size + 1
   claim before Console.print(text) {
     if loaded.names().get(Console.print.calls.size) is some(name) {
-      last calibrate(_, calibrated, _, _) returned outcome
+      last calibrate(_, calibrated, _, _, _) returned outcome
         and calibrated == name
         and report.is_entry_for(text, name, outcome, options.shows_tables)
     } else {
@@ -206,7 +236,7 @@ fn calibrate_all(loaded: Rack, destination: Gateway?, options: Options) -> u8 {
 
   // A push never exits with 0 while a sensor is left on its old table.
   claim if result == 0 and destination is not none {
-    every calibrate(_, _, _, _) returned outcome { outcome is :updated(_, _) }
+    every calibrate(_, _, _, _, _) returned outcome { outcome is :updated(_, _) }
   }
 
   names = loaded.names()
@@ -215,12 +245,12 @@ fn calibrate_all(loaded: Rack, destination: Gateway?, options: Options) -> u8 {
   for at, name in names {
     invariant calibrate.calls.size == at and Console.print.calls.size == at
     invariant statuses == statuses_so_far()
-    invariant every calibrate(_, _, _, _) returned outcome {
+    invariant every calibrate(_, _, _, _, _) returned outcome {
       statuses.has(report.status_of(outcome))
         and (destination is none or outcome is not :accepted(_))
     }
 
-    outcome = calibrate(loaded, name, destination, options.max_breakpoints)
+    outcome = calibrate(loaded, name, destination, options.max_breakpoints, options.extends)
     Console.print(report.entry(name, name_width, outcome, options.shows_tables))
     statuses.push(report.status_of(outcome))
   }
@@ -240,6 +270,7 @@ fn main() -> u8 {
     last cli.read<Options>(_, _, _, _, _) returned options
       and (destination is none) == options.is_dry_run
       and given.max_breakpoints == options.max_breakpoints
+      and given.extends == options.extends
       and given.shows_tables == options.shows_tables
   }
 

@@ -234,8 +234,8 @@ test "a span is that of the pooled table, and every other reason comes first" {
     """
 }
 
-// Each of these sensors has ranges of 0 to 4095 and 0 to 10. Its readings are separated by spaces.
-data Gauge { name: Text, readings: Text, tolerance: Text = "" }
+// The readings are separated by spaces.
+data Gauge { name: Text, readings: Text, ranges: Text = "0,4095,0,10", tolerance: Text = "" }
 
 const bend = "0,0 1000,4 2000,7 3000,9 4000,10"
 const pooled = "0,0 800,0 1400,3 2400,5.5 3400,7.5"
@@ -244,7 +244,7 @@ const wavy = "0,0 500,0.5 1000,6 1500,8 2000,9 2500,10"
 fn run_on(gauges: [Gauge], options: Str) -> CommandResult {
   var sensors_csv = "{header},tolerance\n", run_csv = "{columns}\n", run = CommandResult {}
   for gauge in gauges {
-    sensors_csv.add("{gauge.name},0,4095,0,10,{gauge.tolerance}\n")
+    sensors_csv.add("{gauge.name},{gauge.ranges},{gauge.tolerance}\n")
     for reading in gauge.readings.words() { run_csv.add("{gauge.name},{reading}\n") }
   }
 
@@ -714,6 +714,190 @@ test "two runs at once each activate the tables that they uploaded" {
     expect runs.all(run => run.stdout.ends_with("2 updated, 1 rejected, 0 failed\n"))
     expect Peers.active_files == Map.of_pairs([("A", file_for_a), ("C", file_for_c)])
     expect_uploads_confirmed_first()
+  })
+}
+
+// ## Extended tables
+
+const ten_bar = "0,4000,0,10"
+const partial = "800,2 2000,5.2 3200,8"
+const scattered_end = "800,2 2000,5.2 3180,8 3220,8"
+
+test "a row is added at each end that falls short, and only with --extend" {
+  gauges = [
+    Gauge { name: "BOTH", readings: partial, ranges: ten_bar },
+    Gauge { name: "HIGH", readings: "0,0 1000,2.6 2000,4.8", ranges: ten_bar },
+    Gauge { name: "FULL", readings: "0,0 2000,5.5 4000,10", ranges: ten_bar },
+    Gauge { name: "BACK", readings: "800,2 2000,5 2400,4.5 3200,8", ranges: ten_bar },
+  ]
+  expect run_on(gauges, "--dry-run --extend --show-tables") == CommandResult {
+    exit_code: 1,
+    stdout: """
+      BOTH  accepted  3 breakpoints and 2 added, largest error 0
+          0,0
+          800,2
+          2000,5.2
+          3200,8
+          4000,10
+      HIGH  accepted  3 breakpoints and 1 added, largest error 0
+          0,0
+          1000,2.6
+          2000,4.8
+          4000,9.6
+      FULL  accepted  3 breakpoints, largest error 0
+          0,0
+          2000,5.5
+          4000,10
+      BACK  rejected  it doubles back from pressure 5 at 2000 counts to pressure 4.5 at 2400 counts
+      3 accepted, 1 rejected
+
+      """,
+  }
+
+  expect run_on(gauges, "--dry-run --show-tables") == CommandResult {
+    exit_code: 1,
+    stdout: """
+      BOTH  accepted  3 breakpoints, largest error 0
+          800,2
+          2000,5.2
+          3200,8
+      HIGH  accepted  3 breakpoints, largest error 0
+          0,0
+          1000,2.6
+          2000,4.8
+      FULL  accepted  3 breakpoints, largest error 0
+          0,0
+          2000,5.5
+          4000,10
+      BACK  rejected  it doubles back from pressure 5 at 2000 counts to pressure 4.5 at 2400 counts
+      3 accepted, 1 rejected
+
+      """,
+  }
+}
+
+test "an added pressure is rounded to a millionth, with a half going higher" {
+  gauges = [
+    Gauge { name: "THIRD", readings: "100,1 400,2", ranges: "0,1100,0,5" },
+    Gauge { name: "MINUS", readings: "-100,-0.5 300,1.500001", ranges: "-300,300,-2,2" },
+    Gauge { name: "HALVE", readings: "100,-0.5 300,0.500001", ranges: "0,400,-2,2" },
+  ]
+  expect run_on(gauges, "--dry-run --extend --show-tables") == CommandResult {
+    stdout: """
+      THIRD  accepted  2 breakpoints and 2 added, largest error 0
+          0,0.666667
+          100,1
+          400,2
+          1100,4.333333
+      MINUS  accepted  2 breakpoints and 1 added, largest error 0
+          -300,-1.5
+          -100,-0.5
+          300,1.500001
+      HALVE  accepted  2 breakpoints and 2 added, largest error 0
+          0,-1
+          100,-0.5
+          300,0.500001
+          400,1.000002
+      3 accepted, 0 rejected
+
+      """,
+  }
+}
+
+test "two rows are set aside before thinning, even if neither is needed" {
+  gauges = [
+    Gauge { name: "BEND", readings: "1000,0 2000,4 3000,7 4000,9 5000,10", ranges: "0,6000,-5,15" },
+    Gauge { name: "FITS", readings: partial, ranges: ten_bar },
+    Gauge { name: "FULL", readings: bend, ranges: ten_bar },
+  ]
+  expect run_on(gauges, "--dry-run --extend --max-breakpoints 5 --show-tables") == CommandResult {
+    stdout: """
+      BEND  accepted  3 breakpoints of 5 and 2 added, largest error 0.5
+          0,-2.5
+          1000,0
+          3000,7
+          5000,10
+          6000,12.5
+      FITS  accepted  3 breakpoints and 2 added, largest error 0
+          0,0
+          800,2
+          2000,5.2
+          3200,8
+          4000,10
+      FULL  accepted  3 breakpoints of 5, largest error 0.5
+          0,0
+          2000,7
+          4000,10
+      3 accepted, 0 rejected
+
+      """,
+  }
+}
+
+test "the tolerance is judged after extending, and the spans before" {
+  gauges = [
+    Gauge { name: "OVER", readings: scattered_end, ranges: ten_bar, tolerance: "0.048" },
+    Gauge { name: "EVEN", readings: scattered_end, ranges: ten_bar, tolerance: "0.05" },
+    Gauge { name: "DEAD", readings: "2000,5 2020,5.05", ranges: ten_bar },
+  ]
+  expect run_on(gauges, "--dry-run --extend") == CommandResult {
+    exit_code: 1,
+    stdout: """
+      OVER  rejected  its table misses pressure 8 at 3220 counts by 0.05, and its tolerance is 0.048
+      EVEN  accepted  3 breakpoints and 2 added, largest error 0.05
+      DEAD  rejected  its table's span of counts is 20, and must be at least 40
+      1 accepted, 2 rejected
+
+      """,
+  }
+}
+
+test "the size is only to blame if the whole fit, extended, would meet the tolerance" {
+  gauges = [
+    Gauge { name: "SIZE", readings: scattered_end, ranges: ten_bar, tolerance: "0.1" },
+    Gauge { name: "ENDS", readings: scattered_end, ranges: ten_bar, tolerance: "0.048" },
+    Gauge { name: "LINE", readings: "800,2 2000,5 3200,8", ranges: ten_bar, tolerance: "0" },
+  ]
+  expect run_on(gauges, "--dry-run --extend --max-breakpoints 4") == CommandResult {
+    exit_code: 1,
+    stdout: """
+      SIZE  rejected  its table misses pressure 5.2 at 2000 counts by 0.2, and its tolerance is 0.1; all 3 breakpoints would meet it
+      ENDS  rejected  its table misses pressure 5.2 at 2000 counts by 0.2, and its tolerance is 0.048
+      LINE  accepted  2 breakpoints of 3 and 2 added, largest error 0
+      1 accepted, 2 rejected
+
+      """,
+  }
+}
+
+test "with --extend, a size below 4 is a mistake in an option" {
+  options = "{each("--dry-run ", "")}--extend --max-breakpoints {each(2, 3)}"
+  run = run_on([Gauge { name: "BOTH", readings: partial, ranges: ten_bar }], options)
+  expect run.exit_code == 2 and run.stdout == "" and Peers.arrivals.is_empty()
+  expect run.stderr == "calpush: --max-breakpoints must be at least 4 with --extend (see --help)\n"
+}
+
+test "it's the extended table that goes live, and it stays within the declared pressures" {
+  gauges = [
+    Gauge { name: "BOTH", readings: partial, ranges: ten_bar },
+    Gauge { name: "STOP", readings: "410,0 2000,5 3031,8" },
+  ]
+  expect run_on(gauges, "--extend --max-breakpoints 4") == CommandResult {
+    stdout: """
+      BOTH  updated   table t1, 2 breakpoints of 3 and 2 added, largest error 0.2
+      STOP  updated   table t2, 2 breakpoints of 3 and 1 added, largest error 0.14689
+      2 updated, 0 rejected, 0 failed
+
+      """,
+  }
+
+  expect Peers.active_files["BOTH"] == "raw,pressure\n0,0\n800,2\n3200,8\n4000,10\n"
+  expect Peers.active_files["STOP"] == "raw,pressure\n410,0\n3031,8\n3686,9.999237\n"
+}
+
+test "the help describes extending" {
+  with_rack(() => {
+    expect run_command("--help").stdout.contains(each("--extend", "estimates"))
   })
 }
 

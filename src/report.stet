@@ -6,7 +6,12 @@ import ./gateway { ActivationFailure, UploadFailure }
 import ./sensors { Millionths, Point, format_pressure }
 import ./tables
 
-pub data FitSummary { breakpoints: List<Point>, fitted_count: Int, largest_error: Millionths }
+pub data FitSummary {
+  breakpoints: List<Point>,
+  fitted_count: Int,
+  added_count: Int,
+  largest_error: Millionths,
+}
 
 pub type Outcome =
   | accepted(FitSummary)  // only in a dry run
@@ -108,8 +113,10 @@ fn details(outcome: Outcome) -> Text {
 }
 
 fn describe_fit(summary: FitSummary) -> Text {
-  var size = "{summary.breakpoints.size} breakpoints"
-  if summary.breakpoints.size < summary.fitted_count { size.add(" of {summary.fitted_count}") }
+  kept_count = summary.breakpoints.size - summary.added_count
+  var size = "{kept_count} breakpoints"
+  if kept_count < summary.fitted_count { size.add(" of {summary.fitted_count}") }
+  if summary.added_count > 0 { size.add(" and {summary.added_count} added") }
   "{size}, largest error {format_pressure(summary.largest_error)}"
 }
 

@@ -14,7 +14,13 @@ test "a request that the gateway's Retry-After held back is explained" {
 }
 
 test "neither a name nor a table's id can forge a line" {
-  summary = FitSummary { breakpoints: points([(0, 0), (9, 9)]), fitted_count: 2, largest_error: 0 }
+  summary = FitSummary {
+    breakpoints: points([(0, 0), (9, 9)]),
+    fitted_count: 2,
+    added_count: 0,
+    largest_error: 0,
+  }
+
   expect line("é\r", 3, :updated(summary, "t1\nB  updated"))
     == "é\u{fffd}   updated   table t1\u{fffd}B  updated, 2 breakpoints, largest error 0"
 }
