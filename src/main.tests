@@ -938,9 +938,8 @@ test "any rack's report, exit code and tables match a plain model" (
     write_file("sensors.csv", rack.sensors_file())
     write_file("up.csv", rack.run_file(rack.first_run))
     write_file("down.csv", rack.run_file(rack.second_run))
-    var arguments = "sensors.csv up.csv down.csv"
+    var arguments = "sensors.csv up.csv down.csv{rack.options()}"
     if is_dry_run { arguments.add(" --dry-run") }
-    if rack.max_breakpoints is some(limit) { arguments.add(" --max-breakpoints {limit}") }
     if shows_tables { arguments.add(" --show-tables") }
     run = push(arguments)
 

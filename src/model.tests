@@ -37,7 +37,14 @@ pub data ModelRack {
   tolerances: [Tolerance?; 4],
   first_run: Run,
   second_run: Run,
-  max_breakpoints: Limit?,
+  most_kept: Limit?,  // of the fit's own breakpoints
+  extends: Bool,
+}
+
+pub fn ModelRack.options(self) -> Text {
+  (flag, set_aside) = if @extends { (" --extend", 2) } else { ("", 0) }
+  most = @most_kept else return flag
+  "{flag} --max-breakpoints {most + set_aside}"
 }
 
 pub data Reading { raw: Int, pressure: Int }
@@ -156,15 +163,21 @@ pub fn ModelRack.fit(self, name: Name) -> Fitted {
     fail too_narrow("pressure", written(last.pressure - first.pressure), written(least.pressure))
   }
 
-  kept = thinned(breakpoints, readings, @max_breakpoints else breakpoints.size)
-  error = worst_miss(readings, kept)
+  kept = thinned(breakpoints, readings, @most_kept else breakpoints.size)
+  (final, whole) = if @extends {
+    (extended(kept, @limits(name)), extended(breakpoints, @limits(name)))
+  } else {
+    (kept, breakpoints)
+  }
+
+  error = worst_miss(readings, final)
   if @tolerance(name).1 is some(allowed) and error > allowed {
     worst = readings
-      .filter(reading => miss(reading, kept) == error)
+      .filter(reading => miss(reading, final) == error)
       .sorted_by(reading => (reading.raw, reading.pressure))[0]
     var reason = "its table misses pressure {written(worst.pressure)} at {worst.raw} counts "
       + "by {written(error)}, and its tolerance is {written(allowed)}"
-    if worst_miss(readings, breakpoints) <= allowed {
+    if worst_miss(readings, whole) <= allowed {
       reason.add("; all {breakpoints.size} breakpoints would meet it")
     }
 
@@ -172,9 +185,10 @@ pub fn ModelRack.fit(self, name: Name) -> Fitted {
   }
 
   var file = "raw,pressure\n"
-  for point in kept { file.add("{point.raw},{written(point.pressure)}\n") }
+  for point in final { file.add("{point.raw},{written(point.pressure)}\n") }
   of_all = if kept == breakpoints { "" } else { " of {breakpoints.size}" }
-  Fitted { file, summary: "{kept.size} breakpoints{of_all}, largest error {written(error)}" }
+  added = if final == kept { "" } else { " and {final.size - kept.size} added" }
+  Fitted { file, summary: "{kept.size} breakpoints{of_all}{added}, largest error {written(error)}" }
 }
 
 fn too_narrow(quantity: Str, span: Str, least: Str) -> Rejected {
