@@ -127,11 +127,19 @@ pub fn leaves_room(limit: MaxBreakpoints?, extends: Bool) -> Bool {
 // Returns how many of a fit's own breakpoints its table may keep.
 fn room_for_fit(limit: MaxBreakpoints?, extends: Bool) -> MaxBreakpoints? {
   proved require leaves_room(limit, extends)
+  claim if extends and limit is some(most) {
+    result is some(room) and room + 2 == most
+  } else {
+    result == limit
+  }
 
   if extends and limit is some(most) { most - 2 } else { limit }
 }
 
 fn rows_for(breakpoints: [Point], sensor: Sensor, extends: Bool) -> List<Point> {
+  proved require extending.can_extend(breakpoints, sensor)
+  claim if extends { result == extended(breakpoints, sensor) } else { result == breakpoints }
+
   if extends { extended(breakpoints, sensor) } else { breakpoints }
 }
 
@@ -150,6 +158,10 @@ pub fn fit(
       and result.added_count == result.breakpoints.size - own.size
   }
 
+  // Added rows can't make up for a narrow span.
+  claim if succeeds { spans_enough(pooling.breakpoints(readings), sensor) }
+
+  claim if succeeds and limit is some(most) { result.breakpoints.size <= most }
   claim if succeeds { meets_tolerance(result.breakpoints, readings, sensor) }
   claim if succeeds { never_reverses(readings, sensor.allowed_dip) }
   claim if succeeds {

@@ -128,6 +128,10 @@ fn calibrate(
     last curves.fit returned curve and curve.sensor.name == name
   }
 
+  claim before Gateway.upload(_, curve) {
+    if limit is some(most) { curve.breakpoints.size <= most }
+  }
+
   claim before Gateway.activate(_, stored) { stored.sensor == name }
 
   // What's uploaded meets the declared tolerance, and has only the fit's own breakpoints, apart
