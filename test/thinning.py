@@ -1,5 +1,6 @@
 #!/usr/bin/env python3
-# Thins two hundred sweeps of 10,000 readings, and checks the rows that are shown against the readings.
+# Thins two hundred sweeps of 10,000 readings, with and without --extend, and checks the rows that are
+# shown against the readings.
 import bisect
 import os
 import random
@@ -39,7 +40,7 @@ zigzag = [(80 * step, 10_000 * step + 4000 * (step % 2)) for step in range(READI
 sweeps = [curved, zigzag]
 
 
-def thin(sensor_count, limit):
+def thin(sensor_count, limit, *options):
     with open("sensors.csv", "w") as sensors:
         sensors.write("sensor,min_raw,max_raw,min_pressure,max_pressure,allowed_dip,tolerance\n")
         sensors.writelines(f"S{number},0,16777215,0,100,0.1,0.1%\n" for number in range(sensor_count))
@@ -49,20 +50,35 @@ def thin(sensor_count, limit):
         run.writelines(rows[number % 2].replace("NAME", f"S{number}") for number in range(sensor_count))
 
     started = time.monotonic()
-    command = [os.environ["PROGRAM"], "--dry-run", "--show-tables", "--max-breakpoints", str(limit), "sensors.csv", "run.csv"]
+    command = [os.environ["PROGRAM"], "--dry-run", "--show-tables", "--max-breakpoints", str(limit), *options, "sensors.csv", "run.csv"]
     report = subprocess.run(command, capture_output=True, text=True, timeout=30, check=True).stdout
-    print(f"{sensor_count} sweeps were thinned to {limit} in {time.monotonic() - started:.1f} s")
+    print(f"{sensor_count} sweeps were thinned to {limit}", *options, f"in {time.monotonic() - started:.1f} s")
 
     *lines, totals = report.replace("\n    ", ";").splitlines()
     assert totals == f"{sensor_count} accepted, 0 rejected" and len(lines) == sensor_count
     entries = [line.split("accepted  ")[1] for line in lines]
     assert entries == entries[:2] * (sensor_count // 2)
+    tables = []
     for entry, sweep in zip(entries, sweeps):
         summary, *rows = entry.split(";")
         table = [(int(raw), millionths(pressure)) for raw, pressure in (row.split(",") for row in rows)]
-        assert 2 <= len(table) <= limit and summary.startswith(f"{len(table)} breakpoints of ")
+        added = int(summary.split(" added")[0].split()[-1]) if options else 0
+        assert 2 <= len(table) <= limit and summary.startswith(f"{len(table) - added} breakpoints of ")
         assert millionths(summary.split()[-1]) == largest_error(table, sweep) <= TOLERANCE
+        tables.append(table)
+    return tables
 
 
-thin(SENSORS, 32)
+# Both sweeps start at the lowest pressure, and their lines reach the highest long before max_raw.
+def extend(table):
+    (first_raw, first), (last_raw, last) = table[0], table[-1]
+    width = last_raw - first_raw
+    line = ((raw, first + (2 * (last - first) * (raw - first_raw) + width) // (2 * width)) for raw in range(last_raw + 1000))
+    in_range = [(raw, pressure) for raw, pressure in line if 0 <= pressure <= 100 * 10**6]
+    return sorted({in_range[0], *table, in_range[-1]})
+
+
+kept = thin(SENSORS, 32)
+assert thin(SENSORS, 34, "--extend") == [extend(table) for table in kept]
 thin(4, 1024)
+thin(4, 1024, "--extend")
