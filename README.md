@@ -14,7 +14,7 @@ fits, without sending anything:
 
 With `--show-tables`, each `accepted` or `updated` line is followed by its table's rows, as in the
 uploaded file, indented by four spaces. `--max-breakpoints` thins each table to what the gateway can
-hold.
+hold, and `--extend` carries it on past the ends of the runs.
 
     $ out/calpush --dry-run --show-tables --max-breakpoints 2 examples/sensors.csv examples/run.csv
     PT-101  accepted  2 breakpoints of 3, largest error 0.053435
@@ -75,10 +75,10 @@ A fit is rejected if:
 - a reading is outside the sensor's declared ranges.
 - there would be fewer than two breakpoints, or the sensor isn't declared.
 - none of those applies, but its table spans fewer counts than `min_raw_span`, or else less pressure
-  than `min_pressure_span`. A span is the last breakpoint's value minus the first's, and equal is
-  enough.
-- none of those applies, but its table, after any thinning, has a largest error above the sensor's
-  `tolerance`. Equal is enough.
+  than `min_pressure_span`. A span is the last breakpoint's value minus the first's, before any
+  extending, and equal is enough.
+- none of those applies, but its table, after any thinning and extending, has a largest error above
+  the sensor's `tolerance`. Equal is enough.
 
 A minimum span that's missing or blank is a hundredth of that declared range's width, rounded up to
 a whole count or a millionth. For 0 to 4095 counts and 0 to 10 pressure, that's 41 and 0.1. A
@@ -103,6 +103,26 @@ fit better.**
 Two hundred sweeps of 10,000 readings are thinned to 32 in a second or two. Thinning them to 1024
 takes about as long if they're noisy, but up to 40 s if they're straight, with a regular ripple.
 
+## Extending a table
+A table stops where its runs do, so a reference that only reaches 8 bar says nothing about the rest
+of a 10 bar sensor. `--extend` takes the straight line through the table's first and last
+breakpoints, and adds a row on it at the sensor's `min_raw`, and another at its `max_raw`. Each
+pressure is rounded to a millionth, with a half going to the higher one. An end that's already at
+those counts gets no row. **An added row is an estimate, and not a measurement.**
+
+No value may be outside the declared pressure range. **If the line leaves that range first, the table
+stops short,** with its row at the last whole count that's in range, or with no row if that's the
+table's own end. For 0 to 4095 counts and 0 to 10 bar, the breakpoints `410,0` and `3031,8` gain only
+`3686,9.999237`. `--show-tables` shows where each table ends. To reach all of the counts, declare a
+wider pressure range, which also raises a percentage tolerance and the default minimum span.
+
+With `--max-breakpoints N`, two rows are always set aside. The fit is thinned as for N − 2 and then
+extended, so N has to be at least 4.
+
+The report counts added rows apart, as in `3 breakpoints and 2 added` or `3 breakpoints of 47 and 1
+added`. The largest error, the tolerance check, the shown rows, the uploaded file and its metadata
+are those of the extended table.
+
 ## Tolerance
 A `tolerance` is a pressure, such as `0.05`, or a percentage of the width of the declared pressure
 range, such as `0.25%` or `0.25 %`. A percentage has up to six decimal places, and its result is
@@ -112,6 +132,7 @@ fit. One that's unreadable, negative, over 100% or above the range's width is a 
 The reason for a rejection names the worst reading, and on a tie the lowest in counts, then in
 pressure: `its table misses pressure 4 at 1000 counts by 0.5, and its tolerance is 0.4`. If it ends
 `; all 5 breakpoints would meet it`, the whole fit would have passed, and the size is to blame.
+With `--extend`, the whole fit is extended for that check too, but the count is its own.
 
 **A tolerance can't catch a mistyped reference pressure that the table passes through.**
 
@@ -142,12 +163,13 @@ That sound files aren't refused is only tested.
 
 **The fit**
 - An accepted curve has at least two breakpoints. They strictly increase in counts, never decrease
-  in pressure, lie within the sensor's declared ranges, and span at least its minimums.
+  in pressure, lie within the sensor's declared ranges, and span at least its minimums, even without
+  any added rows.
 - Readings that double back, leave the declared ranges or all have one pressure are never accepted.
   Nor are readings that all fit in a range narrower than one of the minimum spans.
 - A sound run is always accepted. That's one that is in range, doesn't double back, has more
   pressure in every reading at its highest counts than in any at its lowest, and gives a table that
-  spans its sensor's minimums and, after any thinning, is within its tolerance.
+  spans its sensor's minimums and, after any thinning and extending, is within its tolerance.
 - A fit that's rejected for doubling back or for its range names readings that really do so. It's
   rejected for having no readings exactly when it has none.
 - It's rejected for not rising only if it ends no higher than it starts, and no two of its pressures
@@ -157,9 +179,13 @@ That sound files aren't refused is only tested.
   larger.
 - It's rejected for its tolerance only if no other reason applies. The reason has the worst reading,
   its real distance from the table and the sensor's tolerance, which is smaller. It blames the size
-  exactly when the whole fit would have passed.
-- A fit that's within `--max-breakpoints` is kept whole. Thinning keeps the first and last
-  breakpoints, and never moves or invents one.
+  exactly when the whole fit, extended if the table was, would have passed.
+- A fit that's within `--max-breakpoints`, less two with `--extend`, is kept whole. Thinning keeps
+  the first and last breakpoints, and never moves or invents one.
+- Extending adds at most one row beyond each end, and never moves or drops one. An added row is on
+  the line, rounded as above. The table then covers exactly those of its sensor's counts at which
+  the line's rounded pressure is in range.
+- Without `--extend`, the table is just the thinned fit.
 - The largest error is the worst reading's distance from the curve, to the nearest millionth.
 
 That the breakpoints are the *best* fit is only tested, against the textbook formula and a model. So
@@ -167,8 +193,8 @@ is that thinning picks the candidate that's described above.
 
 **What's sent**
 - Only an accepted curve is uploaded, and a dry run sends nothing.
-- No table is uploaded with more breakpoints than `--max-breakpoints`, or that misses any of its
-  sensor's readings by more than its tolerance.
+- No table is uploaded with more breakpoints than `--max-breakpoints`, counting added rows, or that
+  misses any of its sensor's readings by more than its tolerance.
 - The curve that's uploaded under a name was fitted from the limits in that sensor's row, and the
   readings in the rows that name it. Opening the right files and reading every row is only tested.
 - The table file reads back as exactly the curve's breakpoints, so the rules above hold of its text.
