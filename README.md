@@ -150,6 +150,9 @@ Either request may be sent again, so the gateway has to allow repeats.
 The following are proved for every input. The proofs take Stet's libraries, such as those for CSV,
 JSON, forms and HTTP, as given. They don't say that a run can't crash or run out of memory.
 
+The proofs start from the rows that were read. Opening the right files, finding each column by its
+heading and taking in every row are only tested.
+
 **The files**
 - Every reading, and every sensor's limits, comes from a row with no line break in any cell. That
   the same holds of the header is only tested.
@@ -159,7 +162,7 @@ JSON, forms and HTTP, as given. They don't say that a run can't crash or run out
 - A sensor's tolerance is the pressure in its row, or that percentage of its range's width, rounded
   down. It's never negative, or wider than the range. Reading the cell's text is only tested.
 
-That sound files aren't refused is only tested.
+That correct files and options aren't refused is only tested.
 
 **The fit**
 - An accepted curve has at least two breakpoints. They strictly increase in counts, never decrease
@@ -167,52 +170,57 @@ That sound files aren't refused is only tested.
   any added rows.
 - Readings that double back, leave the declared ranges or all have one pressure are never accepted.
   Nor are readings that all fit in a range narrower than one of the minimum spans.
-- A sound run is always accepted. That's one that is in range, doesn't double back, has more
-  pressure in every reading at its highest counts than in any at its lowest, and gives a table that
-  spans its sensor's minimums and, after any thinning and extending, is within its tolerance.
-- A fit that's rejected for doubling back or for its range names readings that really do so. It's
+- A run is always accepted if it's in range, doesn't double back and rises, and its table meets the
+  sensor's minimum spans and tolerance. It rises if every reading at its highest counts has more
+  pressure than every reading at its lowest.
+- A fit is rejected for doubling back or leaving its range only if its readings really do so. It's
   rejected for having no readings exactly when it has none.
 - It's rejected for not rising only if it ends no higher than it starts, and no two of its pressures
   differ by more than twice the `allowed_dip`. By default, that means that they're all the same.
-- It's rejected for a span only if none of those reasons applies, and for pressure only if its
-  counts span enough. The reason has the table's real span and the sensor's minimum, which is
-  larger.
-- It's rejected for its tolerance only if no other reason applies. The reason has the worst reading,
-  its real distance from the table and the sensor's tolerance, which is smaller. It blames the size
-  exactly when the whole fit, extended if the table was, would have passed.
+- It's rejected for a span only if that span is below its minimum, and none of the reasons above
+  applies. If both spans are too small, the reason is the span of counts.
+- It's rejected for its tolerance only if the table misses a reading by more than that, and no other
+  reason applies. `--max-breakpoints` is blamed exactly when the whole fit, extended if the table
+  was, would have passed.
+- The readings, spans and errors that are found for a rejection are the real ones.
 - A fit that's within `--max-breakpoints`, less two with `--extend`, is kept whole. Thinning keeps
   the first and last breakpoints, and never moves or invents one.
 - Extending adds at most one row beyond each end, and never moves or drops one. An added row is on
-  the line, rounded as above. The table then covers exactly those of its sensor's counts at which
-  the line's rounded pressure is in range.
+  the line through the first and last breakpoints, to the nearest millionth. The table reaches
+  `min_raw` and `max_raw`, unless that line leaves the pressure range first. Then it stops at the
+  last count that's in range.
 - Without `--extend`, the table is just the thinned fit.
 - The largest error is the worst reading's distance from the curve, to the nearest millionth.
 
-That the breakpoints are the *best* fit is only tested, against the textbook formula and a model. So
-is that thinning picks the candidate that's described above.
+**A table is only proved to be close to its readings if its sensor has a tolerance.** That the
+breakpoints are the means described under "The fit" is only tested, against the textbook formula and
+a model. So is that thinning picks the candidate that's described above.
 
 **What's sent**
 - Only an accepted curve is uploaded, and a dry run sends nothing.
 - No table is uploaded with more breakpoints than `--max-breakpoints`, counting added rows, or that
   misses any of its sensor's readings by more than its tolerance.
 - The curve that's uploaded under a name was fitted from the limits in that sensor's row, and the
-  readings in the rows that name it. Opening the right files and reading every row is only tested.
+  readings in the rows that name it.
 - The table file reads back as exactly the curve's breakpoints, so the rules above hold of its text.
   Every try at an upload sends a form with that file, its checksum, and its sensor's name and
   limits.
 - A table is activated only after its upload got a 200 or 201, and a receipt with that table's id,
   the sensor's name and the checksum of the file. Every try at the activation names that sensor and
   that id.
-- Every try waits for a turn of its own. How far apart the turns are, and so the rate, is only
-  tested.
+- Every request, including a retry, first waits for the rate limiter. That the waits are long enough
+  to keep to `--rate` is only tested.
 
 These proofs stop where a request is handed to the HTTP client. The gateway's address and the names
 of the JSON fields are only tested.
 
 **The report**
-- Once the options and files have been accepted, there's a report. Apart from tables' rows, it has
-  exactly one line for each name that's declared or has readings, and then the totals. A sensor's
-  line begins with the name and its status.
+
+These rules are for a run that finishes, and can write its output. The report is cut short by a
+closed pipe, by a second Ctrl-C, or if it still isn't done 5 s after the first.
+- If the options and files have no mistake that stops the run, there's a report. Apart from tables'
+  rows, it has exactly one line for each name that's declared or has readings, and then the totals.
+  A sensor's line begins with the name and its status.
 - With `--show-tables`, an `updated` line is followed by rows that read back as exactly the
   breakpoints of the table that was activated, and an `accepted` line by those of its table. No
   other line has rows. That they match the file letter for letter is only tested.
@@ -221,11 +229,12 @@ of the JSON fields are only tested.
 - The totals count those statuses, and an exit code of 0, 1 or 3 follows from them as in the table
   above. The 101 for a report that can't be written is only tested.
 
-The rest of each line's text is only tested, including that `unchanged` is true when replies are
-lost. So is that a confirmed activation is never reported as `failed`.
+Whatever follows the status on a line is only tested. That includes printing the right reason and
+figures, such as the largest error, and that `unchanged` is true when replies are lost. That a
+confirmed activation is never reported as `failed` is only tested too.
 
 **Also only tested** are the messages and the exit code for a mistake in an option or a file,
-retries, Ctrl-C, and that an accepted curve does go on to be uploaded. Generated racks run through
-the whole command, with a gateway that fails for some sensors, and are compared with a plain model
-(src/model.tests). The gateways in the tests are fakes, and the program hasn't been run against a
-real one.
+retries, Ctrl-C, and that an accepted curve does go on to be uploaded and activated. Generated racks
+run through the whole command, with a gateway that fails for some sensors, and are compared with a
+plain model (src/model.tests). The gateways in the tests are fakes, and the program hasn't been run
+against a real one.
