@@ -901,6 +901,55 @@ test "the help describes extending" {
   })
 }
 
+// ## Mistyped names and headings
+
+const one_sensor = "{header}\nA,0,4095,0,10\n"
+
+test "a mistyped name can't put a partial table live" {
+  run_csv = "{columns}\nA,410,0\nA,1000,2\na,2000,5\na,3686,10\n"
+  expect refusal_of(one_sensor, run_csv)
+    == "calpush: \"first.csv\": line 4: a isn't in the sensors file, but looks like A\n"
+}
+
+test "a no-break space after a name can't hide a reading that doubles back" {
+  message = refusal_of(
+    "{header}\nPT-101,0,4095,0,10\n",
+    "{columns}\nPT-101,410,0\nPT-101,2000,5\nPT-101,3686,10\n",
+    "{columns}\nPT-101,1000,2\nPT-101\u{a0},2500,4\n",
+  )
+  expect message.starts_with("calpush: \"second.csv\": line 3: ")
+  expect message.ends_with(" isn't in the sensors file, but looks like PT-101\n")
+}
+
+test "declared names may look alike, and other names and headings are no mistake" {
+  with_rack(() => {
+    write_file(
+      "sensors.csv",
+      "{header},span,clearance\nPT-101,0,4095,0,10,10,2\npt_101,0,4095,0,10,10,2\n",
+    )
+    write_file(
+      "run.csv",
+      "{columns}\nPT-101,410,0\nPT-101,3686,10\npt_101,400,0\npt_101,3000,8\n"
+        + "PT-102,405,0\nPT-102,3690,10\n",
+    )
+
+    expect run_command("--dry-run --show-tables sensors.csv run.csv") == CommandResult {
+      exit_code: 1,
+      stdout: """
+        PT-101  accepted  2 breakpoints, largest error 0
+            410,0
+            3686,10
+        pt_101  accepted  2 breakpoints, largest error 0
+            400,0
+            3000,8
+        PT-102  rejected  it isn't in the sensors file
+        2 accepted, 1 rejected
+
+        """,
+    }
+  })
+}
+
 // ## Generated racks
 
 // Returns a sensor's status and how the rest of its line begins, and checks what the gateway has.
