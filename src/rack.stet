@@ -1,5 +1,6 @@
 // Reads the sensors file and the run files, which are CSV.
 import csv
+import ./near_misses { plain_form }
 import ./sensors { Counts, Dip, Millionths, Point, Pressure, PressureSpan, RawSpan, Sensor }
 
 pub type Rack {
@@ -8,6 +9,11 @@ pub type Rack {
   pub readonly readings: Map<Text, List<Point>> = Map(),
 }
   claim every name, sensor in @sensors { sensor.name == name }
+
+  // No sensor is fitted while some of its readings are kept under a slip for its name.
+  claim every name, _ in @readings {
+    @sensors.has(name) or every declared, _ in @sensors { plain_form(declared) != plain_form(name) }
+  }
 
 pub spec fn Rack.readings_of(self, name: Str) -> [Point] { @readings.get(name) else [] }
 
