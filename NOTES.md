@@ -30,6 +30,7 @@
 13. The rows shown for an updated sensor are exactly those of the table that was activated.
 14. Extending only adds rows beyond a table's ends. It never moves or drops one. Without `--extend`,
     no row is added or set aside.
+15. Nothing is sent if a run has an undeclared name with the plain form of a declared one.
 
 ## Other rules
 - The gateway's API is the one in README.md, with no sign-in. Only `--max-breakpoints` limits a
@@ -43,6 +44,8 @@
   each other keep to it, but two at the same time each send at that rate.
 - Sensors are pushed one at a time, in the order of the sensors file. One that fails doesn't stop
   the rest. Undeclared names that have readings are reported last.
+- A plain form keeps Unicode's letters and decimal digits, so it drops `²` and combining accents. A
+  final `ς` counts as `σ`. Names with no letters or digits all have the same plain form.
 - A declared sensor with no readings is reported as rejected.
 - These stop the run with exit code 2: a sensor that's declared twice, a minimum that isn't below
   its maximum, a file with no rows, and a number beyond ±10^12. A minimum span or a tolerance is

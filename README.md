@@ -62,6 +62,17 @@ A run file has to end with a line break, or it's refused as possibly cut off. If
 one. **A file that's cut exactly at a line's end can't be noticed.** The sensors file needs no final
 line break.
 
+### Slips in typing
+A text's *plain form* is its letters and digits alone, of any script, in lower case.
+
+A run file is refused if it has an undeclared name with the same plain form as a declared one, such
+as `pt 101` for `PT-101`, since that sensor would be fitted to only some of its readings. The message
+gives the line and the first such declared name. Declared names that look alike are separate sensors.
+
+**Other slips in a name aren't caught,** such as `PT-1O1` for `PT-101`, a letter from another script,
+or an accent that's stored apart from its letter in only one file. The stray name is reported as
+rejected, but the real sensor is still pushed with its other readings. A dry run shows that first.
+
 ## The fit
 A sensor's readings from all runs are sorted by counts. Neighbors that don't rise, such as repeated
 readings at one pressure, are pooled, and each pool becomes a breakpoint at its mean (centered
@@ -157,6 +168,8 @@ heading and taking in every row are only tested.
 - Every reading, and every sensor's limits, comes from a row with no line break in any cell. That
   the same holds of the header is only tested.
 - Nothing is sent unless every run file, as it was read, ends with a line break.
+- Nothing is sent if a run has an undeclared name with the plain form of a declared one, and no other
+  name is refused as a slip. Working out a plain form, and naming the first match, are only tested.
 - A sensor's minimum spans are those in its row, or else a hundredth of its ranges, rounded up. They
   are never negative, or wider than its ranges.
 - A sensor's tolerance is the pressure in its row, or that percentage of its range's width, rounded

@@ -7,8 +7,14 @@ pub type Rack {
   pub readonly sensors: Map<Text, Sensor>,
   // These may include names that the sensors file doesn't declare.
   pub readonly readings: Map<Text, List<Point>> = Map(),
+  // The first declared name that has each plain form.
+  names_by_plain_form: Map<Text, Text>,
 }
   claim every name, sensor in @sensors { sensor.name == name }
+  claim every name, _ in @sensors { @names_by_plain_form.has(plain_form(name)) }
+  claim every plain, name in @names_by_plain_form {
+    @sensors.has(name) and plain_form(name) == plain
+  }
 
   // No sensor is fitted while some of its readings are kept under a slip for its name.
   claim every name, _ in @readings {
@@ -24,6 +30,7 @@ pub type InvalidFile =
   | no_readings
   | declared_twice(name: Text, line: Int)
   | line_break_in_cell(line: Int)
+  | mistyped_name(name: Text, declared: Text, line: Int)
 
 pub InvalidFile is Shown {
   fn text(self) -> LogLine {
@@ -35,6 +42,8 @@ pub InvalidFile is Shown {
       :declared_twice(name, line) => "line {line}: {name} is declared twice"
       :line_break_in_cell(line) =>
         "line {line}: a cell holds a line break, so look for a stray quote"
+      :mistyped_name(name, declared, line) =>
+        "line {line}: {name} isn't in the sensors file, but looks like {declared}"
     }
   }
 }
@@ -239,7 +248,13 @@ pub fn Rack.parse(sensors_csv: [u8]) -> Rack {
   })
 
   if sensors.is_empty() { fail InvalidFile.no_sensors }
-  Rack { sensors }
+
+  var names_by_plain_form = Map<Text, Text>()
+  for name, _ in sensors {
+    _ = names_by_plain_form.get_or_insert(plain_form(name), name)
+  }
+
+  Rack { sensors, names_by_plain_form }
 }
 
 spec fn rows_so_far() -> [RunRow] {
@@ -250,12 +265,23 @@ spec fn readings_in(rows: [RunRow], name: Str) -> [Point] {
   rows.filter(row => row.sensor == name).map(row => Point { raw: row.raw, pressure: row.pressure })
 }
 
+fn Rack.check_name(self, name: Str, line: Int) {
+  if not @sensors.has(name) and @names_by_plain_form.get(plain_form(name)) is some(declared) {
+    fail InvalidFile.mistyped_name(name, declared, line)
+  }
+}
+
 pub fn Rack.add_run(edit self, run_csv: [u8]) {
   // Each sensor gains the readings in the rows that name it, and no others.
   claim if succeeds {
     every name: Text {
       @readings_of(name) == (old self).readings_of(name) + readings_in(rows_so_far(), name)
     }
+  }
+
+  // A name is only taken for a slip if it's undeclared, and looks like one that's declared.
+  claim if fails InvalidFile.mistyped_name(name, declared, _) {
+    not @sensors.has(name) and @sensors.has(declared) and plain_form(name) == plain_form(declared)
   }
 
   claim identical(@sensors, old @sensors)
@@ -266,7 +292,8 @@ pub fn Rack.add_run(edit self, run_csv: [u8]) {
   if not run_csv.ends_with("\n") { fail InvalidFile.cut_off }
 
   var is_empty = true
-  for_each_row<RunRow>(text, (row, _) => {
+  for_each_row<RunRow>(text, (row, line) => {
+    if not @readings.has(row.sensor) { @check_name(row.sensor, line) }
     @readings.get_or_insert(row.sensor, []).push(Point { raw: row.raw, pressure: row.pressure })
     is_empty = false
   })

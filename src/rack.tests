@@ -124,6 +124,14 @@ test "names that are nearly alike keep their own limits and readings" {
   expect rack.readings.values() == [points([(3, 3)]), points([(2, 2), (2, 2)]), points([(1, 1)])]
 }
 
+test "a slip is said to look like the first such name that's declared" {
+  var rack = Rack.parse("{header}\nPT-102,0,9,0,9\npt_101,0,9,0,9\nPT-101,0,9,0,9\n")
+  slip = each("PT101", "pt-101", "PT 101", "PT-101\u{200b}", "\u{feff}PT-101")
+  expect rack.add_run(
+    "sensor,raw,pressure\nPT-101,1,1\nPT-1O1,1,1\n\n{slip},2,2\n"
+  ) fails InvalidFile.mistyped_name(_, "pt_101", 5)
+}
+
 test "columns that are ignored may share a heading" {
   var rack = Rack.parse("{header}\nA,0,9,0,9\n")
   rack.add_run("sensor,raw,unit,pressure,unit\nA,1,counts,2,bar\n")
