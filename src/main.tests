@@ -572,6 +572,19 @@ test "a refused activation is reported as unchanged" {
   })
 }
 
+test "a 200 whose body doesn't confirm the activation isn't reported as updated" {
+  body = each(`{"error": "table locked"}`, "<html>Sign in</html>", `{"table_id": "t7"}`)
+  with_rack(() => {
+    set_peer_behavior("gateway", Behavior { path: "/activations", response: :status(200), body })
+    write_large_rack(1)
+    expect push("many.csv run.csv") == CommandResult {
+      exit_code: 3,
+      stdout: "S0  failed    check the gateway, as table t1 may or may not be active: "
+        + "the gateway answered 200 ({body})\n0 updated, 0 rejected, 1 failed\n",
+    }
+  })
+}
+
 test "an activation whose reply is lost isn't reported as unchanged" {
   with_rack(() => {
     set_peer_behavior("gateway", Behavior { path: "/activations", delay: 1m })
