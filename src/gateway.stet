@@ -5,6 +5,7 @@ import multipart
 import rate_limit
 import sha256
 import tasks
+import unicode
 import web
 import ./curves { Curve }
 import ./sensors { Counts, Pressure }
@@ -209,6 +210,26 @@ Activation is Json
 // After `unknown`, the sensor may be using either its old table or the new one.
 pub type ActivationFailure = not_done(web.SendResult) | unknown(web.SendResult)
 
+spec fn is_missing_or(object: [u8], name: Str, sent: Str) -> Bool {
+  not json.has(object, name) or json.text_of(object, name) is some(given) and given == sent
+}
+
+spec fn reports_error(object: [u8]) -> Bool {
+  value = json.first_member_offset(object, json.top_value_offset(object), "error")
+  value >= 0 and not json.is_null_at(object, value)
+}
+
+// The whole body is blank, or is a JSON object with nothing that contradicts the request.
+spec fn is_confirmation(response: web.Response, stored: StoredTable) -> Bool {
+  body = response.body
+  if response.status is not 200 | 201 | 204 or response.truncated { return false }
+  if body.utf8() is some(text) and unicode.trim(text).is_empty() { return true }
+  json.is_valid_json_object(body, json.max_size)
+    and not reports_error(body)
+    and is_missing_or(body, "sensor", stored.sensor)
+    and is_missing_or(body, "table_id", stored.id)
+}
+
 // Switches the table's sensor over to it. A 202 only promises that, so it doesn't count.
 pub fn Gateway.activate(self, stored: StoredTable) {
   // Every try names the confirmed table and its sensor.
@@ -226,7 +247,7 @@ pub fn Gateway.activate(self, stored: StoredTable) {
 
   claim Gateway.post.calls.size == 1
   claim succeeds
-    == (last Gateway.post returned :response(response) and response.status is 200 | 201 | 204)
+    == (last Gateway.post returned :response(response) and is_confirmation(response, stored))
 
   body = json.encode(Activation { sensor: stored.sensor, table_id: stored.id })
   sent = @post("/activations", :json(body))
