@@ -31,6 +31,7 @@
 14. Extending only adds rows beyond a table's ends. It never moves or drops one. Without `--extend`,
     no row is added or set aside.
 15. Nothing is sent if a run has an undeclared name with the plain form of a declared one.
+16. A sensor is `updated` only if the gateway confirmed its activation, by both status and body.
 
 ## Other rules
 - The gateway's API is the one in README.md, with no sign-in. Only `--max-breakpoints` limits a
@@ -66,6 +67,9 @@
 - A request is tried up to three times, for 10 s each and two minutes in all. It's tried again after
   a failed or lost connection, a timeout, a 429, a 502, a 503 or a 504. A reply that breaks off
   counts as lost, unless it's an error whose headers all arrived.
+- A JSON object doesn't confirm an activation if readers could disagree about it: if it repeats a
+  name, has a byte order mark or half a surrogate pair, or is over 100 levels deep. Nor does a body
+  of over 16 MiB. White space is Unicode's. A 204 has no body in HTTP, so none is looked for.
 - If the gateway asks for a pause of over two minutes, the remaining accepted sensors fail at once.
 - A repeated or unconfirmed upload may leave an inactive table on the gateway. Nothing removes it.
 - After Ctrl-C, SIGTERM or SIGHUP nothing more is sent. The report is finished, with the remaining

@@ -153,7 +153,10 @@ With `--extend`, the whole fit is extended for that check too, but the count is 
    `breakpoints`, and the four declared limits. The gateway confirms with a 200 or 201 and the
    receipt `{"table_id": "…", "sensor": "…", "sha256": "…"}`, which has to match what was sent.
 2. `POST /activations` takes `{"sensor": "…", "table_id": "…"}`. The gateway confirms with a 200,
-   201 or 204.
+   201 or 204, whose body is empty, white space or a JSON object. That object's `error` has to be
+   missing or null, and its `sensor` and `table_id`, where present, have to be those sent. After any
+   other body, the activation isn't tried again, and the sensor is `failed`, with `check the gateway`
+   and the start of the reply.
 
 Either request may be sent again, so the gateway has to allow repeats.
 
@@ -237,8 +240,9 @@ closed pipe, by a second Ctrl-C, or if it still isn't done 5 s after the first.
 - With `--show-tables`, an `updated` line is followed by rows that read back as exactly the
   breakpoints of the table that was activated, and an `accepted` line by those of its table. No
   other line has rows. That they match the file letter for letter is only tested.
-- A sensor is `updated` only if its activation got a 200, 201 or 204. It's `rejected` exactly when
-  it's undeclared or its fit was rejected. Any other is `failed`, or `accepted` with `--dry-run`.
+- A sensor is `updated` only if its activation got a 200, 201 or 204, with a body that confirms it as
+  described under "The gateway's API". It's `rejected` exactly when it's undeclared or its fit was
+  rejected. Any other is `failed`, or `accepted` with `--dry-run`.
 - The totals count those statuses, and an exit code of 0, 1 or 3 follows from them as in the table
   above. The 101 for a report that can't be written is only tested.
 

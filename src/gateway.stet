@@ -57,7 +57,9 @@ fn Gateway.post(self, path: Url, body: web.Body) -> web.SendResult {
   // A response is always one that the gateway gave to one of the tries.
   claim if result is :response(response) {
     any web.Client.send(_, _, _) returned :response(given) {
-      given.status == response.status and given.body == response.body
+      given.status == response.status
+        and given.body == response.body
+        and given.truncated == response.truncated
     }
   }
 
@@ -230,6 +232,20 @@ spec fn is_confirmation(response: web.Response, stored: StoredTable) -> Bool {
     and is_missing_or(body, "table_id", stored.id)
 }
 
+// A status alone confirms nothing, since it may come with an error or a proxy's sign-in page.
+fn body_confirms(response: web.Response, stored: StoredTable) -> Bool {
+  if response.truncated { return false }
+  if response.body.utf8() is some(text) and unicode.trim(text).is_empty() { return true }
+  reply = json.parse_object(response.body) else return false
+  not reply.at("error").has_value()
+    and agrees(reply.member("sensor"), stored.sensor)
+    and agrees(reply.member("table_id"), stored.id)
+}
+
+fn agrees(member: json.MemberValue, sent: Str) -> Bool {
+  member is :missing or member is :text(given) and given == sent
+}
+
 // Switches the table's sensor over to it. A 202 only promises that, so it doesn't count.
 pub fn Gateway.activate(self, stored: StoredTable) {
   // Every try names the confirmed table and its sensor.
@@ -251,7 +267,11 @@ pub fn Gateway.activate(self, stored: StoredTable) {
 
   body = json.encode(Activation { sensor: stored.sensor, table_id: stored.id })
   sent = @post("/activations", :json(body))
-  if sent is :response(response) and response.status is 200 | 201 | 204 { return }
+  if sent is :response(response) and response.status is 200 | 201 | 204 {
+    if body_confirms(response, stored) { return }
+    fail ActivationFailure.unknown(sent)
+  }
+
   if sent.shows_not_done() { fail ActivationFailure.not_done(sent) }
   fail ActivationFailure.unknown(sent)
 }

@@ -129,6 +129,44 @@ test "an activation names the sensor and the stored table" {
   expect request.message.ends_with(`{"sensor":"PT-1","table_id":"t1"}`)
 }
 
+test "a blank body confirms an activation, and so does an object that doesn't contradict it" {
+  body = each(
+    " \t\r\n",
+    "\u{a0}",
+    " \{\}\n",
+    `{"error": null, "status": "active", "previous": {"table_id": "t0", "error": "none"}}`,
+    `{"sensor": "PT-1"}`,
+    `{"table_id": "\u00741"}`,
+    receipt(),
+  )
+  _ = against([reply(each(200, 201), body)], gateway => {
+    gateway.activate(sample_table()) catch _ { panic("it was confirmed") }
+  })
+}
+
+test "after any other body, an activation may have been done, and isn't tried again" {
+  body = each(
+    "OK",
+    "null",
+    `""`,
+    "[]",
+    "\{\}\{\}",
+    `{"table_id": "t1"`,
+    `{"error": false}`,
+    `{"error": ""}`,
+    `{"error": "locked", "error": null}`,
+    `{"sensor": null}`,
+    `{"table_id": 1}`,
+    receipt(sensor: "pt-1"),
+    receipt(table_id: "t10"),
+  )
+  heard = against([reply(each(200, 201), body), reply(204)], gateway => {
+    expect gateway.activate(sample_table()) fails :unknown(_)
+  })
+
+  expect heard.size == 1
+}
+
 test "an activation that's refused wasn't done" {
   _ = against([reply(each(400, 404, 409, 429))], gateway => {
     expect gateway.activate(sample_table()) fails :not_done(_)

@@ -16,7 +16,12 @@ with scenarios
 
 data FakeTable { sensor: Text, file: Text }
 
-type Fault = refuses_upload | damages_file | refuses_activation | loses_activation_reply
+type Fault =
+  | refuses_upload
+  | damages_file
+  | refuses_activation
+  | refuses_activation_with_200
+  | loses_activation_reply
 
 shared type FakeGateway {
   faults: Map<Text, Fault> = Map(),       // by sensor
@@ -51,6 +56,7 @@ FakeGateway is Peers {
 
         fault = @faults.get(stored.sensor)
         if fault == :refuses_activation { return FakeResponse { status: 409, body: "" } }
+        if fault == :refuses_activation_with_200 { return FakeResponse { body: `{"error": 7}` } }
         @active_files[stored.sensor] = stored.file
         FakeResponse { status: if fault == :loses_activation_reply { 0 } else { 204 } }
       }
@@ -985,7 +991,8 @@ fn check_sensor(rack: ModelRack, name: model.Name, is_dry_run: Bool) -> (Text, T
     none => ("updated", "table {uploads[0].key}, {fitted.summary}\n")
     some(:refuses_upload | :damages_file) => ("failed", "unchanged, as the upload wasn't confirmed")
     some(:refuses_activation) => ("failed", "unchanged, as table {uploads[0].key} wasn't activated")
-    some(:loses_activation_reply) => ("failed", "check the gateway, as table {uploads[0].key} may")
+    some(:refuses_activation_with_200 | :loses_activation_reply) =>
+      ("failed", "check the gateway, as table {uploads[0].key} may")
   }
 }
 
