@@ -940,6 +940,36 @@ test "a no-break space after a name can't hide a reading that doubles back" {
   expect message.ends_with(" isn't in the sensors file, but looks like PT-101\n")
 }
 
+const uneven_run = "{columns}\nA,410,0\nA,2000,4\nA,2100,4\nA,3031,8\n"
+
+test "a misspelled heading can't turn the tolerance off" {
+  (heading, shown) = each(("tolerence", "tolerence"), ("tolerance (%)", `"tolerance (%)"`))
+  expect refusal_of("{header},{heading}\nA,0,4095,0,10,0.001\n", uneven_run)
+    == "calpush: \"sensors.csv\": the heading {shown} looks like tolerance, which is missing\n"
+}
+
+test "nor can it turn a minimum span off" {
+  sensors_csv = "{header},Min pressure span (bar)\nA,0,4095,0,10,9\n"
+  expect refusal_of(sensors_csv, "{columns}\nA,410,0\nA,1065,2\n")
+    == `calpush: "sensors.csv": the heading "Min pressure span (bar)" looks like min_pressure_span`
+      + ", which is missing\n"
+}
+
+test "a heading may look like a column that's there, and a run's may look like any" {
+  with_rack(() => {
+    write_file("sensors.csv", "{header},tolerance_class,tolerance\nA,0,4095,0,10,B,0.001\n")
+    write_file("run.csv", "{columns},allowed dip\nA,410,0,\nA,2000,4,\nA,2100,4,\nA,3031,8,\n")
+    expect run_command("--dry-run sensors.csv run.csv") == CommandResult {
+      exit_code: 1,
+      stdout: """
+        A  rejected  its table misses pressure 4 at 2100 counts by 0.203874, and its tolerance is 0.001
+        0 accepted, 1 rejected
+
+        """,
+    }
+  })
+}
+
 test "declared names may look alike, and other names and headings are no mistake" {
   with_rack(() => {
     write_file(
