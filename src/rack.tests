@@ -178,6 +178,75 @@ test "other columns of one line change nothing, in either file" (columns: List<O
   expect rack.readings == Map.of_pairs([("A", points([(1, 2), (3, 4)]))])
 }
 
+type OptionalColumn = allowed_dip | min_raw_span | min_pressure_span | tolerance
+
+table Key | typed: Str | plain: Str {
+  e       | "e"        | "e"
+  big_n   | "N"        | "n"
+  accent  | "É"        | "é"
+  digit   | "2"        | "2"
+  dash    | "-"        | ""
+  space   | "\u{a0}"   | ""
+}
+
+type Slip = adds(Key) | drops | changes(Key) | swaps
+type Slips = List<(u8, Slip)> where it.size <= 4
+
+// Returns the column's heading as it was typed, and its plain form.
+fn mistype(column: OptionalColumn, slips: Slips, suffix: [Key]) -> (Text, Text) {
+  var keys = column.name.char_list().map(c => ("{c}", "{c}".replace("_", "")))
+  for (position, slip) in slips {
+    at = Int(position) % keys.size
+    match slip {
+      :adds(key) => keys.insert(at, (key.typed, key.plain))
+      :drops => _ = keys.remove(at)
+      :changes(key) => keys[at] = (key.typed, key.plain)
+      :swaps => keys.swap(at, max(at - 1, 0))
+    }
+  }
+
+  for key in suffix { keys.push((key.typed, key.plain)) }
+  (keys.map(key => key.0).join(""), keys.map(key => key.1).join(""))
+}
+
+// The textbook's table of the fewest characters to add, drop or change.
+fn edit_distance(a: [Char], b: [Char]) -> Int {
+  var row = List.filled_by(b.size + 1, j => j)
+  for i, c in a {
+    var next: List<Int> = [i + 1]
+    for j, d in b {
+      next.push(min(min(next[j], row[j + 1]) + 1, row[j] + Int(c != d)))
+    }
+
+    row = next
+  }
+
+  row[b.size]
+}
+
+test "a heading is refused exactly when it's a near miss for a missing column" (
+  column: OptionalColumn,
+  slips: Slips,
+  suffix: List<Key>,
+  present: Set<OptionalColumn>,
+) {
+  (heading, plain) = mistype(column, slips, each([], suffix))
+  if heading.lower_ascii() == column.name { return }  // That's no slip.
+
+  meant = column.name.replace("_", "")
+  is_near = plain.starts_with(meant) or edit_distance(plain.char_list(), meant.char_list()) <= 2
+  others = present.map(other => ",{other.name}").join("")
+  problem = problem_in_sensors("{heading},{header}{others}\n1,A,0,9,0,9{",1".repeat(present.size)}")
+  if is_near and not present.has(column) {
+    expect problem.starts_with("the heading ") and problem.contains(heading)
+    expect problem.ends_with(" looks like {column.name}, which is missing")
+  } else {
+    expect problem == ""
+  }
+
+  expect problem_in_run("sensor,raw,pressure,{heading}\nA,1,1,1\n") == ""
+}
+
 // A note as it's typed in a file. As a heading, `plain` repeats the one beside it.
 table Note | typed: Str         | ends_on_its_line: Bool {
   plain    | "note"             | true
