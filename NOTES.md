@@ -30,7 +30,8 @@
 13. The rows shown for an updated sensor are exactly those of the table that was activated.
 14. Extending only adds rows beyond a table's ends. It never moves or drops one. Without `--extend`,
     no row is added or set aside.
-15. Nothing is sent if a run has an undeclared name with the plain form of a declared one.
+15. Nothing is sent if a run has an undeclared name with the plain form of a declared one, or
+    if an unknown heading in the sensors file is a near miss for an optional column that it lacks.
 16. A sensor is `updated` only if the gateway confirmed its activation, by both status and body.
 
 ## Other rules
@@ -47,6 +48,7 @@
   the rest. Undeclared names that have readings are reported last.
 - A plain form keeps Unicode's letters and decimal digits, so it drops `²` and combining accents. A
   final `ς` counts as `σ`. Names with no letters or digits all have the same plain form.
+- In a heading, two characters that are swapped count as two changes.
 - A declared sensor with no readings is reported as rejected.
 - These stop the run with exit code 2: a sensor that's declared twice, a minimum that isn't below
   its maximum, a file with no rows, and a number beyond ±10^12. A minimum span or a tolerance is

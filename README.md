@@ -47,7 +47,7 @@ A closed pipe, as after `| head`, does stop the push, and a shell then shows 141
 
 ## The files
 Give one sensors file, and one or more run files. They're CSV in UTF-8 with a header, and other
-columns are ignored. Counts are whole numbers. Pressures have up to six decimal places, in the unit
+columns are ignored, unless they look like a slip (see below). Counts are whole numbers. Pressures have up to six decimal places, in the unit
 that the gateway expects for that sensor.
 
 - **Sensors:** `sensor,min_raw,max_raw,min_pressure,max_pressure`, and optionally `allowed_dip`,
@@ -72,6 +72,14 @@ gives the line and the first such declared name. Declared names that look alike 
 **Other slips in a name aren't caught,** such as `PT-1O1` for `PT-101`, a letter from another script,
 or an accent that's stored apart from its letter in only one file. The stray name is reported as
 rejected, but the real sensor is still pushed with its other readings. A dry run shows that first.
+
+If the sensors file lacks one of its optional columns, it's refused for an unknown heading whose
+plain form begins with that column's, such as `tolerance (%)`, or is within two characters added,
+dropped or changed of it, such as `tolerence`. The message gives the heading and the column. To keep
+such a heading, add the column too, with blank cells.
+
+**Other slips in a heading aren't caught,** such as `tol`, `max tolerance` or `tolerence (bar)`. That
+column is ignored, so the sensors get the default, which for a tolerance is no check.
 
 ## The fit
 A sensor's readings from all runs are sorted by counts. Neighbors that don't rise, such as repeated
@@ -178,7 +186,7 @@ heading and taking in every row are only tested.
 - A sensor's tolerance is the pressure in its row, or that percentage of its range's width, rounded
   down. It's never negative, or wider than the range. Reading the cell's text is only tested.
 
-That correct files and options aren't refused is only tested.
+That a mistyped heading is refused is only tested. So is that correct files and options aren't.
 
 **The fit**
 - An accepted curve has at least two breakpoints. They strictly increase in counts, never decrease

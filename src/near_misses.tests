@@ -12,3 +12,17 @@ test plain_form {
   "e\u{301}"           => "e"
   "#?"                 => ""
 }
+
+test looks_like_column {
+  "Allowed Dip", "allowed_dip"   => true
+  "tolerance (%)", "tolerance"   => true
+  "toleran", "tolerance"         => true
+  "tölérance", "tolerance"       => true
+  "tolreance", "tolerance"       => true
+  "otlreance", "tolerance"       => false
+  "tolera", "tolerance"          => false
+  "tolerence (bar)", "tolerance" => false
+  "max tolerance", "tolerance"   => false
+  "clearance", "tolerance"       => false
+  "", "tolerance"                => false
+}

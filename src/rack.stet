@@ -1,6 +1,6 @@
 // Reads the sensors file and the run files, which are CSV.
 import csv
-import ./near_misses { plain_form }
+import ./near_misses { looks_like_column, plain_form }
 import ./sensors { Counts, Dip, Millionths, Point, Pressure, PressureSpan, RawSpan, Sensor }
 
 pub type Rack {
@@ -31,6 +31,7 @@ pub type InvalidFile =
   | declared_twice(name: Text, line: Int)
   | line_break_in_cell(line: Int)
   | mistyped_name(name: Text, declared: Text, line: Int)
+  | mistyped_heading(heading: Text, column: Text)
 
 pub InvalidFile is Shown {
   fn text(self) -> LogLine {
@@ -44,6 +45,8 @@ pub InvalidFile is Shown {
         "line {line}: a cell holds a line break, so look for a stray quote"
       :mistyped_name(name, declared, line) =>
         "line {line}: {name} isn't in the sensors file, but looks like {declared}"
+      :mistyped_heading(heading, column) =>
+        "the heading {heading} looks like {column}, which is missing"
     }
   }
 }
@@ -161,10 +164,25 @@ fn without_unused_repeats(text: Str, used: [Text]) -> Text? {
   }
 }
 
+// An unknown column is ignored, so a slip in an optional one's heading would turn its check off.
+fn check_headings(headings: [Text], used: [Text]) {
+  names = headings.map(heading => column_name(heading))
+  for column in used {
+    if names.has(column) or not cell_options.allow_missing.has(column) { continue }
+    for at, heading in headings {
+      if not used.has(names[at]) and looks_like_column(heading, column) {
+        fail InvalidFile.mistyped_heading(heading, column)
+      }
+    }
+  }
+}
+
 fn for_each_row<T: csv.Csv + Owned, E>(text: Str, handle: fn(take T, Int) fails E) {
   {
-    tidied = without_unused_repeats(text, csv.column_names<T>())
+    used = csv.column_names<T>()
+    tidied = without_unused_repeats(text, used)
     var reader = csv.named_reader(tidied else text, ',')
+    check_headings(reader.names, used)
     reader.rename_columns(heading => column_name(heading))
     while next_row(edit reader) { handle(reader.decode<T>(cell_options), reader.line) }
   } catch csv.ParseError(problem) {
