@@ -999,6 +999,42 @@ test "declared names may look alike, and other names and headings are no mistake
   })
 }
 
+// ## Exponents
+
+test "pressures are read as instruments log them, and shown without an exponent" {
+  with_rack(() => {
+    write_file(
+      "sensors.csv",
+      "{header},allowed_dip,min_pressure_span,tolerance\n"
+        + "EVEN,0,4095,-1E+00,9e0,0E+00,1E1,3.125E-02\nDOWN,0,4095,0,1.0E+001,,,3.12499e-1 %\n",
+    )
+    write_file(
+      "run.csv",
+      "{columns}\nEVEN,400,-1.00000E+00\nEVEN,2010,+4.00000E+00\nEVEN,1990,4e0\n"
+        + "EVEN,3600,+9.00000000E+00\nDOWN,400,+0.00000E+00\nDOWN,2010,5.00000E+00\n"
+        + "DOWN,1990,0.05E2\nDOWN,3600,+1.00000E+01\n",
+    )
+
+    expect run_command("--dry-run --show-tables sensors.csv run.csv") == CommandResult {
+      exit_code: 1,
+      stdout: """
+        EVEN  accepted  3 breakpoints, largest error 0.03125
+            400,-1
+            2000,4
+            3600,9
+        DOWN  rejected  its table misses pressure 5 at 1990 counts by 0.03125, and its tolerance is 0.031249
+        1 accepted, 1 rejected
+
+        """,
+    }
+  })
+}
+
+test "a pressure with an exponent is never rounded" {
+  expect refusal_of(one_sensor, "{columns}\nA,410,0\nA,3686,9.9999999E+00\n")
+    == "calpush: \"first.csv\": pressure: must be a number with at most 6 decimal places, on line 3\n"
+}
+
 // ## Generated racks
 
 // Returns a sensor's status and how the rest of its line begins, and checks what the gateway has.
