@@ -357,3 +357,60 @@ test "a pressure that can't be held exactly is refused" {
   expect problem_in_run("sensor,raw,pressure\nA,1,{pressure}\n")
     == "pressure: must be a number with at most 6 decimal places, on line 2"
 }
+
+type Digit = Int where 0 <= it <= 9
+type Digits = List<Digit> where it.size <= 8
+type Sign = Text where it is "" | "+" | "-"
+type Power = Int where 0 <= it <= 14
+type Width = Int where 1 <= it <= 3
+
+data Scientific {
+  sign: Sign,
+  whole: Digits,
+  fraction: Digits,
+  is_capital: Bool,
+  power_sign: Sign,
+  power: Power,
+  power_width: Width,
+} where whole.size + fraction.size > 0
+
+fn joined(digits: [Digit]) -> Text { digits.map(digit => "{digit}").join("") }
+
+fn Scientific.logged(self) -> Text {
+  "{@sign}{joined(@whole)}{if @fraction.is_empty() { "" } else { "." }}{joined(@fraction)}"
+    + "{if @is_capital { "E" } else { "e" }}{@power_sign}{@power.zero_pad(@power_width)}"
+}
+
+// Pads the digits with zeros on both sides, and moves the point.
+fn Scientific.written_out(self) -> Text {
+  zeros = "0".repeat(@power + 1)
+  digits = "{zeros}{joined(@whole)}{joined(@fraction)}{zeros}"
+  point = zeros.size + @whole.size + if @power_sign == "-" { -@power } else { @power }
+  "{@sign}{digits[..point]}.{digits[point..]}"
+}
+
+// Returns what was read from the two files, or else the mistake in one of them.
+fn read_both(limits: Str, reading: Str) -> (List<Sensor>, List<Point>, Text) {
+  {
+    var rack = Rack.parse("{header},allowed_dip,min_pressure_span,tolerance\nA,0,9,{limits}\n")
+    rack.add_run("sensor,raw,pressure\nA,1,{reading}\n")
+    (rack.sensors.values(), rack.readings["A"], "")
+  } catch e {
+    ([], [], "{e}")
+  }
+}
+
+test "in any cell, a pressure with an exponent means the number written out" (number: Scientific) {
+  (limits, reading) = each(
+    ("#,1000000000000,,,", "1"),
+    ("-1000000000000,#,,,", "1"),
+    ("{widest_range},#,,", "1"),
+    ("{widest_range},,#,", "1"),
+    ("{widest_range},,,#", "1"),
+    ("{widest_range},,,#%", "1"),
+    ("{widest_range},,,", "#"),
+  )
+  (logged, written_out) = (number.logged(), number.written_out())
+  expect read_both(limits.replace("#", logged), reading.replace("#", logged))
+    == read_both(limits.replace("#", written_out), reading.replace("#", written_out))
+}
