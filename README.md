@@ -46,9 +46,14 @@ safe to run the command again.
 A closed pipe, as after `| head`, does stop the push, and a shell then shows 141.
 
 ## The files
-Give one sensors file, and one or more run files. They're CSV in UTF-8 with a header, and other
-columns are ignored, unless they look like a slip (see below). Counts are whole numbers. Pressures have up to six decimal places, in the unit
-that the gateway expects for that sensor.
+Give one sensors file, and one or more run files. They're CSV in UTF-8 with a header. Other columns
+are ignored, unless they look like a slip (see below). Counts are whole numbers. Pressures have up to
+six decimal places, in the unit that the gateway expects for that sensor.
+
+Any pressure, including a tolerance or its percentage, may have an exponent, as in `5.00000E+00`.
+That's `e` or `E`, an optional sign, and one to three digits. It means exactly the number written
+out, and is never rounded, so `9.9999999E+00` is refused. Counts can't have one, and tables and
+reports never show one.
 
 - **Sensors:** `sensor,min_raw,max_raw,min_pressure,max_pressure`, and optionally `allowed_dip`,
   `min_raw_span`, `min_pressure_span` and `tolerance`.
@@ -173,7 +178,7 @@ The following are proved for every input. The proofs take Stet's libraries, such
 JSON, forms and HTTP, as given. They don't say that a run can't crash or run out of memory.
 
 The proofs start from the rows that were read. Opening the right files, finding each column by its
-heading and taking in every row are only tested.
+heading, reading the number in each cell and taking in every row are only tested.
 
 **The files**
 - Every reading, and every sensor's limits, comes from a row with no line break in any cell. That

@@ -88,6 +88,9 @@ test tolerance_of {
   "-1,9", "0.312499 %"          => 0.031249
   "-1,9", "0.000009%"           => 0
   "-1,9", "100%"                => 10
+  "-1,9", "1e-3"                => 0.001
+  "-1,9", "1.5E-03"             => 0.0015
+  "-1,9", "1E0%"                => 0.1
   widest_range, "2000000000000" => 2_000_000_000_000
   widest_range, "99.999999%"    => 1_999_999_980_000
 }
@@ -97,7 +100,7 @@ test "a sensors file needn't have a column for the tolerance" {
 }
 
 test "a tolerance that's unreadable is a mistake that names its column" {
-  cell = each("tight", "%", "5%%", "%5", "1 0", "±1", "0.1234567", "0.1234567%", "1e-3", "1E0%")
+  cell = each("tight", "%", "5%%", "%5", "1 0", "±1", "0.1234567", "0.1234567%", "1e-7", "1E%")
   expect problem_in_sensors("{header},tolerance\nA,0,9,-1,9,{cell}\n")
     == "tolerance: must be a pressure or a percentage, with at most 6 decimal places, on line 2"
 }
@@ -348,14 +351,48 @@ test "a mistake in a run file says what and where" {
     == "pressure: there's no column with this name, on line 2"
   expect problem_in_run("{columns},Raw\nA,1,1,2\n").contains("line 1")
   expect problem_in_run("{columns}\nA,1.5,1\n") == "raw: must be a whole number, on line 2"
+  expect problem_in_run("{columns}\nA,1, \n")
+    == "pressure: is empty, but must be a number with at most 6 decimal places, on line 2"
   expect problem_in_run("{columns}\nA,1000000000001,1\n")
     == "raw: must be -1000000000000 to 1000000000000, on line 2"
 }
 
 test "a pressure that can't be held exactly is refused" {
-  pressure = each("NaN", "0.1234567", "1e3")
+  pressure =
+    each("NaN", "0.1234567", "1e-7", "1e-999", "1e999", "1e0001", "1e", "e1", "1e1.0", "1 e1")
   expect problem_in_run("sensor,raw,pressure\nA,1,{pressure}\n")
     == "pressure: must be a number with at most 6 decimal places, on line 2"
+}
+
+fn pressure_of(cell: Str) -> Pressure {
+  var rack = Rack.parse("{header}\nA,0,9,0,9\n")
+  rack.add_run("sensor,raw,pressure\nA,1,{cell}\n")
+  rack.readings["A"][0].pressure
+}
+
+test pressure_of {
+  "1e3"                      => 1000
+  " 5.00000E+00 "            => 5
+  "9.99990E-01"              => 0.99999
+  "-1E+012"                  => -1_000_000_000_000
+  "9.99999999999999999E11"   => 999_999_999_999.999999
+  "0e999"                    => 0
+  "0.{"0".repeat(998)}1e999" => 1
+  "1{"0".repeat(999)}e-999"  => 1
+}
+
+test "a pressure is at most 10^12 either way, however it's written" {
+  cell = each("1000000000000.000001", "-1.000000000000000001E+12")
+  problem = "must be -1000000000000 to 1000000000000, on line 2"
+  expect problem_in_run("sensor,raw,pressure\nA,1,{cell}\n") == "pressure: {problem}"
+  expect problem_in_sensors("{header}\nA,0,9,{cell},9\n") == "min_pressure: {problem}"
+  expect problem_in_sensors("{header}\nA,0,9,0,{cell}\n") == "max_pressure: {problem}"
+  expect problem_in_sensors("{header},allowed_dip\nA,0,9,0,9,{cell}\n") == "allowed_dip: {problem}"
+}
+
+test "counts can't have an exponent" {
+  expect problem_in_run("sensor,raw,pressure\nA,{each("4e3", "4.0E+03", "40e-1")},1\n")
+    == "raw: must be a whole number, on line 2"
 }
 
 type Digit = Int where 0 <= it <= 9
