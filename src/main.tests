@@ -686,6 +686,30 @@ test "a sensor that's still waiting for its turn at Ctrl-C says so" {
   })
 }
 
+// Pushes three sensors at the default rate, and suspends the program for a while.
+fn suspended_push(after: Duration, time: Duration) -> Text {
+  write_large_rack(3)
+  process = start_command("--gateway {peer_address("gateway")} many.csv run.csv")
+  wait(after)
+  process.signal(:stop)
+  wait(time)
+  process.signal(:cont)
+  expect process.wait_for_exit(1h) is not none
+  process.stdout()
+}
+
+test "a push that was suspended doesn't blame the gateway" {
+  with_rack(() => {
+    expect suspended_push(after: 2s, time: 125s) == """
+      S0  updated   table t1, 2 breakpoints, largest error 0
+      S1  failed    unchanged, as table t2 wasn't activated: not sent, as it couldn't get its turn within two minutes
+      S2  updated   table t3, 2 breakpoints, largest error 0
+      2 updated, 0 rejected, 1 failed
+
+      """
+  })
+}
+
 fn expect_uploads_confirmed_first() {
   expect before Peers.respond(request) {
     request.route != ["POST", "activations"]
