@@ -4,6 +4,7 @@ import json
 import multipart
 import sha256
 import tasks
+import time
 import server/scenarios {
   Behavior, CommandResult, FakeResponse, PeerRequest, Peers, peer_address, run_command, set_peer,
   set_peer_behavior, start_command, wait, write_file,
@@ -687,12 +688,12 @@ test "a sensor that's still waiting for its turn at Ctrl-C says so" {
 }
 
 // Pushes three sensors at the default rate, and suspends the program for a while.
-fn suspended_push(after: Duration, time: Duration) -> Text {
+fn suspended_push(after: Duration, length: Duration) -> Text {
   write_large_rack(3)
   process = start_command("--gateway {peer_address("gateway")} many.csv run.csv")
   wait(after)
   process.signal(:stop)
-  wait(time)
+  wait(length)
   process.signal(:cont)
   expect process.wait_for_exit(1h) is not none
   process.stdout()
@@ -700,13 +701,55 @@ fn suspended_push(after: Duration, time: Duration) -> Text {
 
 test "a push that was suspended doesn't blame the gateway" {
   with_rack(() => {
-    expect suspended_push(after: 2s, time: 125s) == """
+    expect suspended_push(after: 2s, length: 125s) == """
       S0  updated   table t1, 2 breakpoints, largest error 0
       S1  failed    unchanged, as table t2 wasn't activated: not sent, as it couldn't get its turn within two minutes
       S2  updated   table t3, 2 breakpoints, largest error 0
       2 updated, 0 rejected, 1 failed
 
       """
+  })
+}
+
+type Seconds = Int where 0 <= it <= 250
+type Hours = Int where -1 <= it <= 1
+
+// With `clock_error`, it's asked for as a date, by a gateway whose clock is off by that much.
+data AskedPause { seconds: Seconds, clock_error: Hours?, is_for_uploads: Bool }
+
+fn ask_for(pause: AskedPause) {
+  headers: List<(Text, Text)> = if pause.clock_error is some(hours) {
+    date = Clock.now() + 1h * hours
+    [("date", time.format_http(date)), ("retry-after", time.format_http(date + 1s * pause.seconds))]
+  } else {
+    [("retry-after", "{pause.seconds}")]
+  }
+
+  path = if pause.is_for_uploads { "/tables" } else { "/activations" }
+  set_peer_behavior("gateway", Behavior { path, response: :status(429), headers })
+}
+
+test "the gateway is only said to have asked for too long a pause if it did" (
+  pause: AskedPause?,
+  after_ms: Millis,
+  suspended_seconds: Seconds,
+) {
+  with_rack(() => {
+    if pause is some(asked) { ask_for(asked) }
+    report = suspended_push(Duration.from_ms(after_ms), 1s * suspended_seconds)
+    expect report.lines().size == 4
+    if report.contains("asked") { expect pause is some(asked) and asked.seconds >= 120 }
+  })
+}
+
+test "if it did, the remaining sensors fail at once, and say so" {
+  with_rack(() => {
+    ask_for(AskedPause { seconds: 121, clock_error: each(none, -1, 0, 1), is_for_uploads: true })
+    began = Clock.monotonic()
+    expect push().stdout.lines()[2]
+      == "C  failed    unchanged, as the upload wasn't confirmed: "
+        + "not sent, as the gateway asked for too long a pause"
+    expect Peers.arrivals.size <= 1 and Clock.monotonic() - began < 5s
   })
 }
 
