@@ -33,6 +33,7 @@
 15. Nothing is sent if a run has an undeclared name with the plain form of a declared one, or
     if an unknown heading in the sensors file is a near miss for an optional column that it lacks.
 16. A sensor is `updated` only if the gateway confirmed its activation, by both status and body.
+17. The report never says that the gateway asked for something that it didn't.
 
 ## Other rules
 - The gateway's API is the one in README.md, with no sign-in. Only `--max-breakpoints` limits a
@@ -73,6 +74,9 @@
   name, has a byte order mark or half a surrogate pair, or is over 100 levels deep. Nor does a body
   of over 16 MiB. White space is Unicode's. A 204 has no body in HTTP, so none is looked for.
 - If the gateway asks for a pause of over two minutes, the remaining accepted sensors fail at once.
+  A date in Retry-After is measured from the reply's Date, or by this computer's clock if it has none.
+- Time that a push spends suspended counts toward a request's two minutes. If they run out before
+  its turn, that sensor fails and says so, and the rest are pushed.
 - A repeated or unconfirmed upload may leave an inactive table on the gateway. Nothing removes it.
 - After Ctrl-C, SIGTERM or SIGHUP nothing more is sent. The report is finished, with the remaining
   accepted sensors as failed, and the program ends by that signal. If the report takes over 5 s

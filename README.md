@@ -261,7 +261,8 @@ closed pipe, by a second Ctrl-C, or if it still isn't done 5 s after the first.
 
 Whatever follows the status on a line is only tested. That includes printing the right reason and
 figures, such as the largest error, and that `unchanged` is true when replies are lost. That a
-confirmed activation is never reported as `failed` is only tested too.
+confirmed activation is never reported as `failed` is only tested too, and so is that the gateway is
+only blamed for a pause that it asked for.
 
 **Also only tested** are the messages and the exit code for a mistake in an option or a file,
 retries, Ctrl-C, and that an accepted curve does go on to be uploaded and activated. Generated racks

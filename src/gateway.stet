@@ -5,6 +5,7 @@ import multipart
 import rate_limit
 import sha256
 import tasks
+import time
 import unicode
 import web
 import ./curves { Curve }
@@ -41,6 +42,9 @@ const retry = web.Retry {
   keep_last_response: true,
 }
 
+// The request wasn't sent, since the pause that the gateway asked for would outlast its time limit.
+type HeldBack {}
+
 // Both requests are safe to repeat. At worst, the gateway stores a spare copy of a table.
 fn Gateway.post(self, path: Url, body: web.Body) -> web.SendResult {
   // Every try takes a turn of its own.
@@ -55,7 +59,7 @@ fn Gateway.post(self, path: Url, body: web.Body) -> web.SendResult {
   }
 
   // A response is always one that the gateway gave to one of the tries.
-  claim if result is :response(response) {
+  claim if succeeds and result is :response(response) {
     any web.Client.send(_, _, _) returned :response(given) {
       given.status == response.status
         and given.body == response.body
@@ -63,9 +67,23 @@ fn Gateway.post(self, path: Url, body: web.Body) -> web.SendResult {
     }
   }
 
+  claim if fails { last web.with_retries returned :not_sent(_) }
+
   // `truncate_body` keeps an error's status and Retry-After if its explanation breaks off.
   call = web.Request { method: "POST", body, effect: :repeatable, truncate_body: true }
-  web.with_retries(call, retry, () => @send_in_turn(path, call))
+  var is_held_back = false
+  sent = web.with_retries(call, retry, () => {
+    tried = @send_in_turn(path, call)
+
+    // A turn is refused as soon as it's known to be too late, and only a Retry-After can put it off
+    // for longer than the spacing. The time can also just run out, as while the program's
+    // suspended.
+    is_held_back = tried is :not_sent(:no_turn(:timed_out)) and tasks.deadline_left() > @spacing
+    tried
+  })
+
+  if is_held_back and sent is :not_sent(_) { fail HeldBack {} }
+  sent
 }
 
 fn Gateway.send_in_turn(self, path: Url, call: web.Request) -> web.SendResult {
@@ -74,7 +92,7 @@ fn Gateway.send_in_turn(self, path: Url, call: web.Request) -> web.SendResult {
   rate_limit.wait_for_turn(Turns) catch reason { return :not_sent(:no_turn(reason)) }
 
   // With `:once`, the client doesn't send the request again by itself, out of turn.
-  sent = @api.send(path, web.Request { ..call, effect: :once })
+  sent = by_gateway_clock(@api.send(path, web.Request { ..call, effect: :once }))
 
   // The gateway counts a request when it arrives, which a slow connection can make long after its
   // turn. So the wait for the next turn starts from the answer.
@@ -82,6 +100,17 @@ fn Gateway.send_in_turn(self, path: Url, call: web.Request) -> web.SendResult {
 
   // Any other reply that breaks off is as good as lost, and so is worth another try.
   if sent is :truncated(_, _) { :lost(:unusable_body) } else { sent }
+}
+
+// A date in Retry-After is measured from `received_at`. By this computer's clock, a gateway whose
+// own is wrong would seem to ask for a pause that it didn't.
+fn by_gateway_clock(take sent: web.SendResult) -> web.SendResult {
+  if edit sent is :response(response)
+      and time.parse_http(response.header("date") else "", response.received_at) is some(date) {
+    response.received_at = date
+  }
+
+  sent
 }
 
 // A signal is only noticed during a wait. A mere yield ends before the cancel has been passed on.
@@ -109,7 +138,7 @@ type TableId = Text where not it.is_empty()
 // A table that the gateway has confirmed. Only `upload` makes one.
 pub type StoredTable { pub readonly sensor: Text, pub readonly id: Text }
 
-pub type UploadFailure = not_confirmed(web.SendResult) | no_receipt | wrong_receipt
+pub type UploadFailure = held_back | not_confirmed(web.SendResult) | no_receipt | wrong_receipt
 
 fn checksum(file: Str) -> Text { codec.hex(sha256.sha256(file)) }
 
@@ -194,7 +223,10 @@ pub fn Gateway.upload(self, curve: Curve) -> StoredTable {
   file = table_file(curve)
   file_checksum = checksum(file)
   form = upload_form(curve, file, file_checksum)
-  sent = @post("/tables", :bytes(form.content_type, form.body))
+  sent = @post("/tables", :bytes(form.content_type, form.body)) catch HeldBack(_) {
+    fail UploadFailure.held_back
+  }
+
   :response(response) = sent else fail UploadFailure.not_confirmed(sent)
   if response.status is not 200 | 201 { fail UploadFailure.not_confirmed(sent) }
 
@@ -210,7 +242,7 @@ data Activation { sensor: Text, table_id: Text }
 Activation is Json
 
 // After `unknown`, the sensor may be using either its old table or the new one.
-pub type ActivationFailure = not_done(web.SendResult) | unknown(web.SendResult)
+pub type ActivationFailure = held_back | not_done(web.SendResult) | unknown(web.SendResult)
 
 spec fn is_missing_or(object: [u8], name: Str, sent: Str) -> Bool {
   not json.has(object, name) or json.text_of(object, name) is some(given) and given == sent
@@ -261,12 +293,14 @@ pub fn Gateway.activate(self, stored: StoredTable) {
     last Gateway.post returned sent and sent.shows_not_done()
   }
 
+  claim if fails ActivationFailure.held_back { Gateway.post failed _ }
+
   claim Gateway.post.calls.size == 1
   claim succeeds
     == (last Gateway.post returned :response(response) and is_confirmation(response, stored))
 
   body = json.encode(Activation { sensor: stored.sensor, table_id: stored.id })
-  sent = @post("/activations", :json(body))
+  sent = @post("/activations", :json(body)) catch HeldBack(_) { fail ActivationFailure.held_back }
   if sent is :response(response) and response.status is 200 | 201 | 204 {
     if body_confirms(response, stored) { return }
     fail ActivationFailure.unknown(sent)

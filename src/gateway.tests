@@ -220,6 +220,17 @@ test "a gateway that asks for a wait gets it" {
   expect heard.size == 2 and heard[1].at_ms - heard[0].at_ms >= 7000
 }
 
+test "a gateway whose clock is wrong gets the wait that it asked for" {
+  year = each(1970, 2020, 2099)
+  wait = each("Thu, 01 Jan {year} 09:00:07 GMT", "7")
+  headers = "date: Thu, 01 Jan {year} 09:00:00 GMT\r\nretry-after: {wait}"
+  heard = against([reply_with_header(429, headers), reply(200)], gateway => {
+    gateway.activate(sample_table()) catch _ { panic("it was confirmed") }
+  })
+
+  expect heard.size == 2 and 7000 <= heard[1].at_ms - heard[0].at_ms < 8000
+}
+
 test "a gateway that asks for a wait gets it, even if its explanation breaks off" {
   busy = break_off("HTTP/1.1 429 X\r\nretry-after: 7\r\ncontent-length: 9\r\n\r\nslow")
   heard = against([busy, reply(201, receipt())], gateway => {
@@ -274,7 +285,8 @@ test "an activation whose replies are all cut may have been done" {
 test "a gateway that asks for hours doesn't hold up the run" {
   heard = against([reply_with_header(429, "retry-after: 7200")], gateway => {
     expect gateway.activate(sample_table()) fails :not_done(_)
-    expect gateway.upload(sample_curve()) fails :not_confirmed(_)
+    expect gateway.upload(sample_curve()) fails :held_back
+    expect gateway.activate(sample_table()) fails :held_back
   })
 
   expect heard.size == 1

@@ -3,6 +3,7 @@ import codec
 import json
 import multipart
 import sha256
+import sim
 import tasks
 import time
 import server/scenarios {
@@ -734,6 +735,8 @@ test "the gateway is only said to have asked for too long a pause if it did" (
   after_ms: Millis,
   suspended_seconds: Seconds,
 ) {
+  // Otherwise the suspension can time out a read of the fake disk, before there's any report.
+  sim.set_max_delay(0ms)
   with_rack(() => {
     if pause is some(asked) { ask_for(asked) }
     report = suspended_push(Duration.from_ms(after_ms), 1s * suspended_seconds)

@@ -32,6 +32,7 @@ pub table status_of(outcome: Outcome) -> Status {
 }
 
 const max_quoted_bytes = 200
+const long_pause = "not sent, as the gateway asked for too long a pause"
 
 pub spec fn is_entry_for(text: [u8], name: Str, outcome: Outcome, shows_tables: Bool) -> Bool {
   any width: Int { text == entry(name, width, outcome, shows_tables) }
@@ -105,6 +106,8 @@ fn details(outcome: Outcome) -> Text {
     :interrupted => "unchanged, as the run was interrupted"
     :upload_failed(failure) =>
       "unchanged, as the upload wasn't confirmed: {describe_upload(failure)}"
+    :activation_failed(:held_back, table_id) =>
+      "unchanged, as table {table_id} wasn't activated: {long_pause}"
     :activation_failed(:not_done(sent), table_id) =>
       "unchanged, as table {table_id} wasn't activated: {describe_answer(sent)}"
     :activation_failed(:unknown(sent), table_id) =>
@@ -133,6 +136,7 @@ fn describe_reading(reading: Point) -> Text {
 
 fn describe_upload(failure: UploadFailure) -> Text {
   match failure {
+    :held_back => long_pause
     :not_confirmed(sent) => describe_answer(sent)
     :no_receipt => "the gateway's reply isn't a receipt"
     :wrong_receipt => "the gateway's receipt is for another sensor or file"
@@ -143,7 +147,7 @@ fn describe_answer(sent: web.SendResult) -> Text {
   match sent {
     :response(response) => describe_response(response)
     // For these, the library's words are about a setting of its own.
-    :not_sent(:no_turn(:timed_out)) => "not sent, as the gateway asked for too long a pause"
+    :not_sent(:no_turn(:timed_out)) => "not sent, as it couldn't get its turn within two minutes"
     :not_sent(:no_turn(_)) => "not sent, as the run was interrupted"
     else => sent.describe()
   }

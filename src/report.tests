@@ -9,8 +9,10 @@ test "a reply without the right receipt is explained" {
 }
 
 test "a request that the gateway's Retry-After held back is explained" {
-  expect line("A", 1, :upload_failed(:not_confirmed(:not_sent(:no_turn(:timed_out)))))
-    .ends_with(": not sent, as the gateway asked for too long a pause")
+  reason = "not sent, as the gateway asked for too long a pause"
+  expect line("A", 1, :upload_failed(:held_back)).ends_with(": {reason}")
+  expect line("A", 1, :activation_failed(:held_back, "t1"))
+    == "A  failed    unchanged, as table t1 wasn't activated: {reason}"
 }
 
 test "neither a name nor a table's id can forge a line" {
