@@ -1,13 +1,7 @@
 # Notes
 
 ## Open questions about the spec
-- **What should `--extend` do if its line leaves the declared pressure range before `min_raw` or
-  `max_raw`?** That's common: a sensor of 0 to 10 bar that reads 0 at 410 counts would get a negative
-  pressure at 0 counts. The ticket asks for that row, but rule 2 forbids it, and rule 7 forbids
-  rejecting the sensor. Capping the pressure would take the row off the line, and so skew every value
-  in its segment. For now the row stays on the line, at the furthest whole count whose rounded
-  pressure is in range. If that's the table's own end, no row is added. The report counts such a row
-  like any other, so only the rows themselves show that a table stops short.
+None.
 
 ## Rules that must always hold
 1. In every accepted table, the breakpoints strictly increase in raw counts and never decrease in
@@ -63,6 +57,8 @@
 - A run file that's empty, or stops between a CR and its LF, is reported as possibly cut off. One
   that's also in the wrong encoding is reported as not UTF-8.
 - Means are rounded to whole counts and to millionths of a pressure, and a half rounds up.
+- If `--extend` stops short at the limit of the pressure range, the report counts that row like any
+  other added one.
 - For the largest error, the curve is taken to be flat beyond its first and last rows, which may be
   added ones. So `--extend` can raise or lower the error of a reading beyond the fit's ends.
 - After each answer, the next request waits 1.1 s divided by the rate, or longer if the gateway's
