@@ -4,30 +4,22 @@
 None.
 
 ## Rules that must always hold
-1. In every accepted table, the breakpoints strictly increase in raw counts and never decrease in
-   pressure.
-2. Every value in a table lies within its sensor's declared range.
-3. A rejected fit is never uploaded.
-4. A sensor is switched to a table only after the gateway has confirmed the upload of that table.
-5. A run never sends the gateway more requests in a second than it accepts, counting retries.
-6. The report lists every sensor once, and tells the truth about which table it's using.
-7. A sensor's table comes from its own limits and readings alone, and a sound run is never rejected.
-   To be sound, a run also has to give a table that spans its sensor's minimums and, after any
-   thinning and extending, is within its tolerance.
-8. Each reading and each sensor's limits come from a single line of a file, and no line is hidden
-   inside another's cell.
-9. Nothing is sent if any run file ends in the middle of a line.
-10. No table is uploaded that spans less than its sensor's minimums. Added rows don't count.
-11. No table is uploaded that misses any of its sensor's readings by more than its tolerance.
-12. No table is uploaded with more breakpoints than `--max-breakpoints`, counting added rows.
-    Thinning keeps the fit's first and last, and never moves or invents one.
-13. The rows shown for an updated sensor are exactly those of the table that was activated.
-14. Extending only adds rows beyond a table's ends. It never moves or drops one. Without `--extend`,
-    no row is added or set aside.
-15. Nothing is sent if a run has an undeclared name with the plain form of a declared one, or
-    if an unknown heading in the sensors file is a near miss for an optional column that it lacks.
-16. A sensor is `updated` only if the gateway confirmed its activation, by both status and body.
-17. The report never says that the gateway asked for something that it didn't.
+1. In every accepted table, the breakpoints strictly increase in raw counts, never decrease in
+   pressure, and lie within the sensor's declared ranges.
+2. A rejected fit is never uploaded. That includes any whose table spans less than its sensor's
+   minimums, not counting added rows, or misses a reading by more than its tolerance.
+3. A sensor's table comes from its own limits and readings alone, and a sound run is never rejected.
+   To be sound, a run also has to give a table that passes rule 2.
+4. No table has more rows than `--max-breakpoints`, counting added ones. Thinning keeps the fit's
+   first and last breakpoints, and never moves or invents one. Extending only adds rows beyond them.
+5. A sensor is switched to a table only after the gateway has confirmed the upload of that table.
+6. A run never sends the gateway more requests in a second than it accepts, counting retries.
+7. The report lists every sensor once, and tells the truth about which table it's using, what rows
+   that table has, and what the gateway asked for. A sensor is `updated` only if the gateway
+   confirmed its activation, by both status and body.
+8. Each reading and each sensor's limits come from one line of a file. Nothing is sent if a cell
+   hides a line, if a run file ends in the middle of one, or if a name or a heading is a near miss
+   for a declared name or a missing optional column.
 
 ## Other rules
 - The gateway's API is the one in README.md, with no sign-in. Only `--max-breakpoints` limits a
