@@ -1,84 +1,16 @@
 // These tests run the real main on a simulated machine, against a fake gateway.
-import codec
-import json
-import multipart
-import sha256
 import sim
 import tasks
 import time
 import server/scenarios {
-  Behavior, CommandResult, FakeResponse, PeerRequest, Peers, peer_address, run_command, set_peer,
-  set_peer_behavior, start_command, wait, write_file,
+  Behavior, CommandResult, Peers, peer_address, run_command, set_peer, set_peer_behavior,
+  start_command, wait, write_file,
 }
 import ./model { ModelRack }
+import ./scenarios/fake_gateway { FakeGateway, Fault }
 
 with scenarios
-
-// ## The fake gateway
-
-data FakeTable { sensor: Text, file: Text }
-
-type Fault =
-  | refuses_upload
-  | damages_file
-  | refuses_activation
-  | refuses_activation_with_200
-  | loses_activation_reply
-
-shared type FakeGateway {
-  faults: Map<Text, Fault> = Map(),       // by sensor
-  tables: Map<Text, FakeTable> = Map(),   // by id
-  active_files: Map<Text, Text> = Map(),  // by sensor
-  arrivals: List<Moment> = [],
-}
-
-FakeGateway is Peers {
-  fn respond(edit self, request: PeerRequest) -> FakeResponse {
-    @arrivals.push(request.at)
-    match request.route {
-      ["POST", "tables"] => {
-        uploaded = read_upload(request) catch e { panic("a malformed upload: {e}") }
-        expect uploaded.sensor != "B"  // Its fit is rejected in every test.
-
-        fault = @faults.get(uploaded.sensor)
-        if fault == :refuses_upload { return FakeResponse { status: 422, body: "" } }
-        received = if fault == :damages_file { uploaded.file.trim() } else { uploaded.file }
-
-        table_id = "t{@tables.size + 1}"
-        @tables[table_id] = uploaded
-        receipt = json.object()
-          .put("table_id", table_id)
-          .put("sensor", uploaded.sensor)
-          .put("sha256", codec.hex(sha256.sha256(received)))
-        FakeResponse { status: 201, body: receipt.finish() }
-      }
-      ["POST", "activations"] => {
-        stored = @tables.get(request.text_at("table_id")) else panic("it was never uploaded")
-        expect stored.sensor == request.text_at("sensor")
-
-        fault = @faults.get(stored.sensor)
-        if fault == :refuses_activation { return FakeResponse { status: 409, body: "" } }
-        if fault == :refuses_activation_with_200 { return FakeResponse { body: `{"error": 7}` } }
-        @active_files[stored.sensor] = stored.file
-        FakeResponse { status: if fault == :loses_activation_reply { 0 } else { 204 } }
-      }
-      else => FakeResponse { status: 404 }
-    }
-  }
-}
-
-fn FakeGateway.set_fault(edit self, sensor: Str, fault: Fault) { @faults[sensor] = fault }
-
 with Peers = FakeGateway {}
-
-fn read_upload(request: PeerRequest) -> FakeTable {
-  form = multipart.read_with_files(request.header("content-type"), request.body)
-  metadata = json.parse(form.fields.get("metadata") else panic("it has metadata"))
-  file = form.file("table") else panic("it has a table")
-  contents = file.content.utf8_lossy()
-  expect metadata.at("breakpoints").int() == contents.lines().size - 1
-  FakeTable { sensor: metadata.at("sensor").text(), file: contents }
-}
 
 // ## Running the command
 
@@ -94,6 +26,7 @@ fn with_rack(scene: fn()) {
   ]
   _ = peer_address("gateway")  // This creates the peer, so that a test can set its behavior.
   scenarios.run(main, autostart: false, files: files, scene)
+  expect Peers.tables.all((_, uploaded) => uploaded.sensor != "B")
 }
 
 const file_for_a = "raw,pressure\n100,0\n500,5\n900,10\n"
