@@ -14,6 +14,11 @@ with Peers = FakeGateway {}
 
 // ## Running the command
 
+// Only this file can name `main`, so the tests in scenarios/ reach it through here.
+pub fn with_main_installed(files: [(Str, [u8])], scene: fn()) {
+  scenarios.run(main, autostart: false, files: files, scene)
+}
+
 const header = "sensor,min_raw,max_raw,min_pressure,max_pressure"
 const columns = "sensor,raw,pressure"
 
@@ -25,7 +30,7 @@ fn with_rack(scene: fn()) {
     ("down.csv", "{columns}\nA,504,5\nC,800,7.5\n"),
   ]
   _ = peer_address("gateway")  // This creates the peer, so that a test can set its behavior.
-  scenarios.run(main, autostart: false, files: files, scene)
+  with_main_installed(files, scene)
   expect Peers.tables.all((_, uploaded) => uploaded.sensor != "B")
 }
 
@@ -227,13 +232,6 @@ test "it's the thinned table that goes live" {
     }
 
   expect Peers.active_files["A"] == "raw,pressure\n{rows}\n"
-}
-
-test "a size outside 2 to 1024 is a mistake in an option" {
-  limit = each("1", "0", "-3", "1025", "2.5", "many")
-  run = run_on([Gauge { name: "A", readings: "400,0 3600,10" }], "--max-breakpoints {limit}")
-  expect run.exit_code == 2 and run.stdout == "" and Peers.arrivals.is_empty()
-  expect run.stderr.starts_with("calpush: --max-breakpoints")
 }
 
 test "a percentage is rounded down, and the reason names the lowest of the worst readings" {
@@ -463,22 +461,6 @@ test "quoted cells on one line are read, and the sensors file needs no final lin
 
         """,
     }
-  })
-}
-
-test "the help describes the size, the tolerance and the rows" {
-  with_rack(() => {
-    help = run_command("--help").stdout
-    expect help.contains(each("--max-breakpoints N", "2 to 1024", "tolerance", "--show-tables"))
-  })
-}
-
-test "the gateway's address is required, and has to be a URL" {
-  with_rack(() => {
-    expect run_command("sensors.csv up.csv")
-      == CommandResult { exit_code: 2, stderr: "calpush: give --gateway URL, or --dry-run\n" }
-    expect run_command("--gateway rack-7 sensors.csv up.csv")
-      == CommandResult { exit_code: 2, stderr: "calpush: --gateway must be an http or https URL\n" }
   })
 }
 
@@ -892,13 +874,6 @@ test "the size is only to blame if the whole fit, extended, would meet the toler
   }
 }
 
-test "with --extend, a size below 4 is a mistake in an option" {
-  options = "{each("--dry-run ", "")}--extend --max-breakpoints {each(2, 3)}"
-  run = run_on([Gauge { name: "BOTH", readings: partial, ranges: ten_bar }], options)
-  expect run.exit_code == 2 and run.stdout == "" and Peers.arrivals.is_empty()
-  expect run.stderr == "calpush: --max-breakpoints must be at least 4 with --extend (see --help)\n"
-}
-
 test "it's the extended table that goes live, and it stays within the declared pressures" {
   gauges = [
     Gauge { name: "BOTH", readings: partial, ranges: ten_bar },
@@ -915,12 +890,6 @@ test "it's the extended table that goes live, and it stays within the declared p
 
   expect Peers.active_files["BOTH"] == "raw,pressure\n0,0\n800,2\n3200,8\n4000,10\n"
   expect Peers.active_files["STOP"] == "raw,pressure\n410,0\n3031,8\n3686,9.999237\n"
-}
-
-test "the help describes extending" {
-  with_rack(() => {
-    expect run_command("--help").stdout.contains(each("--extend", "estimates"))
-  })
 }
 
 // ## Mistyped names and headings
