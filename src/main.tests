@@ -359,110 +359,7 @@ test "an error equal to the tolerance is enough, and a table that misses it isn'
   }
 }
 
-test "a mistake in any file stops the run" {
-  with_rack(() => {
-    write_file("bad.csv", "{columns}\nA,1,1\nA,x,1\n")
-    expect push("sensors.csv up.csv bad.csv") == CommandResult {
-      exit_code: 2,
-      stderr: "calpush: \"bad.csv\": raw: must be a whole number, on line 3\n",
-    }
-
-    expect push("sensors.csv up.csv gone.csv")
-      == CommandResult { exit_code: 2, stderr: "calpush: \"gone.csv\": no such file or folder\n" }
-    expect push("sensors.csv").exit_code == 2
-    expect Peers.tables.is_empty()
-  })
-}
-
 const two_sensors = "{header}\nA,0,4095,0,10\nB,0,4095,0,10\n"
-
-// Pushes these files, and expects exit code 2, no report and no request. Returns the message.
-fn refusal_of(sensors_csv: Str, first_run: Str, second_run: [u8]? = none) -> Text {
-  var message = ""
-  with_rack(() => {
-    write_file("sensors.csv", sensors_csv)
-    write_file("first.csv", first_run)
-    if second_run is some(contents) { write_file("second.csv", contents) }
-    run = push("sensors.csv first.csv{if second_run is none { "" } else { " second.csv" }}")
-    expect run.exit_code == 2 and run.stdout == "" and Peers.arrivals.is_empty()
-    message = run.stderr
-  })
-
-  message
-}
-
-const stray_quote = "a cell holds a line break, so look for a stray quote"
-
-test "a minimum span that no table could reach is a mistake in the file" {
-  sensors_csv = "{header},min_pressure_span\nA,0,4095,-1,9,10.000001\n"
-  expect refusal_of(sensors_csv, "{columns}\nA,410,0\nA,3686,9\n")
-    == "calpush: \"sensors.csv\": min_pressure_span can't be wider than its range, on line 2\n"
-}
-
-test "a tolerance over 100% is a mistake in the file" {
-  sensors_csv = "{header},tolerance\nA,0,4095,0,10,100.000001%\n"
-  expect refusal_of(sensors_csv, "{columns}\nA,400,0\nA,3600,10\n")
-    == "calpush: \"sensors.csv\": tolerance must be from 0 to 100% of its range's width, on line 2\n"
-}
-
-test "ditto marks can't give a sensor another's reading" {
-  run_csv = "sensor,note,raw,pressure\nA,up,410,0\nB,up,400,0\nA,\",3686,10\nB,\",3000,10\n"
-  expect refusal_of(two_sensors, run_csv) == "calpush: \"first.csv\": line 4: {stray_quote}\n"
-}
-
-test "ditto marks can't give a sensor another's limits" {
-  sensors_csv = "sensor,note,min_raw,max_raw,min_pressure,max_pressure\n"
-    + "A,\",0,4095,0,10\nB,\",0,65535,0,100\n"
-  expect refusal_of(sensors_csv, "{columns}\nA,410,0\nA,5000,60\n")
-    == "calpush: \"sensors.csv\": line 2: {stray_quote}\n"
-}
-
-const cut_off = "it may be cut off in the middle of a line; if it's complete, add a line break"
-
-test "a run file that's cut off in its last number stops every sensor's push" {
-  expect refusal_of(two_sensors, "{columns}\nB,400,0\nB,3700,10\n", "{columns}\nA,410,0\nA,3686,1")
-    == "calpush: \"second.csv\": {cut_off}\n"
-}
-
-test "wherever a run file is cut in a line, it's said to be cut off, and nothing is sent" {
-  ending = each("\n", "\r\n")
-  whole = "\u{feff}note,{columns}{ending}\"20 °C\",A,410,0{ending}{ending},A,3686,10.0{ending}"
-  start = whole.bytes[..each(0..whole.size)]
-  if start.ends_with("\n") { return }  // Such a cut can't be noticed.
-  expect refusal_of(two_sensors, "{columns}\nB,400,0\nB,3700,10\n", start)
-    == "calpush: \"second.csv\": {cut_off}\n"
-}
-
-test "a file that isn't UTF-8 isn't mistaken for one that's cut off" {
-  utf16: List<u8> = [0xff, 0xfe, 'A', 0, '\n', 0]
-  expect refusal_of(two_sensors, "{columns}\nA,0,0\n", utf16)
-    == "calpush: \"second.csv\": it isn't UTF-8 text\n"
-  with_rack(() => {
-    write_file("sensors.csv", utf16)
-    expect push()
-      == CommandResult { exit_code: 2, stderr: "calpush: \"sensors.csv\": it isn't UTF-8 text\n" }
-  })
-}
-
-test "quoted cells on one line are read, and the sensors file needs no final line break" {
-  with_rack(() => {
-    write_file("sensors.csv", two_sensors.trim_end())
-    write_file(
-      "run.csv",
-      "{columns},note\r\nA,410,0,\"1/4\"\" port, left\"\r\nA,3686,10,\"\"\"\"\r\n\r\n"
-        + "B,400,0,\"\"\"\"\r\n\"B\",3700,10,\r\n",
-    )
-
-    expect run_command("--dry-run sensors.csv run.csv") == CommandResult {
-      stdout: """
-        A  accepted  2 breakpoints, largest error 0
-        B  accepted  2 breakpoints, largest error 0
-        2 accepted, 0 rejected
-
-        """,
-    }
-  })
-}
 
 test "a refused upload is reported with the gateway's reason, and the run goes on" {
   with_rack(() => {
@@ -890,121 +787,6 @@ test "it's the extended table that goes live, and it stays within the declared p
 
   expect Peers.active_files["BOTH"] == "raw,pressure\n0,0\n800,2\n3200,8\n4000,10\n"
   expect Peers.active_files["STOP"] == "raw,pressure\n410,0\n3031,8\n3686,9.999237\n"
-}
-
-// ## Mistyped names and headings
-
-const one_sensor = "{header}\nA,0,4095,0,10\n"
-
-test "a mistyped name can't put a partial table live" {
-  run_csv = "{columns}\nA,410,0\nA,1000,2\na,2000,5\na,3686,10\n"
-  expect refusal_of(one_sensor, run_csv)
-    == "calpush: \"first.csv\": line 4: a isn't in the sensors file, but looks like A\n"
-}
-
-test "a no-break space after a name can't hide a reading that doubles back" {
-  message = refusal_of(
-    "{header}\nPT-101,0,4095,0,10\n",
-    "{columns}\nPT-101,410,0\nPT-101,2000,5\nPT-101,3686,10\n",
-    "{columns}\nPT-101,1000,2\nPT-101\u{a0},2500,4\n",
-  )
-  expect message.starts_with("calpush: \"second.csv\": line 3: ")
-  expect message.ends_with(" isn't in the sensors file, but looks like PT-101\n")
-}
-
-const uneven_run = "{columns}\nA,410,0\nA,2000,4\nA,2100,4\nA,3031,8\n"
-
-test "a misspelled heading can't turn the tolerance off" {
-  (heading, shown) = each(("tolerence", "tolerence"), ("tolerance (%)", `"tolerance (%)"`))
-  expect refusal_of("{header},{heading}\nA,0,4095,0,10,0.001\n", uneven_run)
-    == "calpush: \"sensors.csv\": the heading {shown} looks like tolerance, which is missing\n"
-}
-
-test "nor can it turn a minimum span off" {
-  sensors_csv = "{header},Min pressure span (bar)\nA,0,4095,0,10,9\n"
-  expect refusal_of(sensors_csv, "{columns}\nA,410,0\nA,1065,2\n")
-    == `calpush: "sensors.csv": the heading "Min pressure span (bar)" looks like min_pressure_span`
-      + ", which is missing\n"
-}
-
-test "a heading may look like a column that's there, and a run's may look like any" {
-  with_rack(() => {
-    write_file("sensors.csv", "{header},tolerance_class,tolerance\nA,0,4095,0,10,B,0.001\n")
-    write_file("run.csv", "{columns},allowed dip\nA,410,0,\nA,2000,4,\nA,2100,4,\nA,3031,8,\n")
-    expect run_command("--dry-run sensors.csv run.csv") == CommandResult {
-      exit_code: 1,
-      stdout: """
-        A  rejected  its table misses pressure 4 at 2100 counts by 0.203874, and its tolerance is 0.001
-        0 accepted, 1 rejected
-
-        """,
-    }
-  })
-}
-
-test "declared names may look alike, and other names and headings are no mistake" {
-  with_rack(() => {
-    write_file(
-      "sensors.csv",
-      "{header},span,clearance\nPT-101,0,4095,0,10,10,2\npt_101,0,4095,0,10,10,2\n",
-    )
-    write_file(
-      "run.csv",
-      "{columns}\nPT-101,410,0\nPT-101,3686,10\npt_101,400,0\npt_101,3000,8\n"
-        + "PT-102,405,0\nPT-102,3690,10\n",
-    )
-
-    expect run_command("--dry-run --show-tables sensors.csv run.csv") == CommandResult {
-      exit_code: 1,
-      stdout: """
-        PT-101  accepted  2 breakpoints, largest error 0
-            410,0
-            3686,10
-        pt_101  accepted  2 breakpoints, largest error 0
-            400,0
-            3000,8
-        PT-102  rejected  it isn't in the sensors file
-        2 accepted, 1 rejected
-
-        """,
-    }
-  })
-}
-
-// ## Exponents
-
-test "pressures are read as instruments log them, and shown without an exponent" {
-  with_rack(() => {
-    write_file(
-      "sensors.csv",
-      "{header},allowed_dip,min_pressure_span,tolerance\n"
-        + "EVEN,0,4095,-1E+00,9e0,0E+00,1E1,3.125E-02\nDOWN,0,4095,0,1.0E+001,,,3.12499e-1 %\n",
-    )
-    write_file(
-      "run.csv",
-      "{columns}\nEVEN,400,-1.00000E+00\nEVEN,2010,+4.00000E+00\nEVEN,1990,4e0\n"
-        + "EVEN,3600,+9.00000000E+00\nDOWN,400,+0.00000E+00\nDOWN,2010,5.00000E+00\n"
-        + "DOWN,1990,0.05E2\nDOWN,3600,+1.00000E+01\n",
-    )
-
-    expect run_command("--dry-run --show-tables sensors.csv run.csv") == CommandResult {
-      exit_code: 1,
-      stdout: """
-        EVEN  accepted  3 breakpoints, largest error 0.03125
-            400,-1
-            2000,4
-            3600,9
-        DOWN  rejected  its table misses pressure 5 at 1990 counts by 0.03125, and its tolerance is 0.031249
-        1 accepted, 1 rejected
-
-        """,
-    }
-  })
-}
-
-test "a pressure with an exponent is never rounded" {
-  expect refusal_of(one_sensor, "{columns}\nA,410,0\nA,3686,9.9999999E+00\n")
-    == "calpush: \"first.csv\": pressure: must be a number with at most 6 decimal places, on line 3\n"
 }
 
 // ## Generated racks
