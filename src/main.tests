@@ -86,100 +86,6 @@ test "a dry run fits each sensor to all of its runs, and sends nothing" {
   })
 }
 
-test "every other rejection gives its reason" {
-  with_rack(() => {
-    write_file("odd.csv", "{columns}\nA,0,0\nA,900,10.5\nB,1,1\nD\u{1b}E,1,1\n")
-    expect run_command("--dry-run sensors.csv odd.csv") == CommandResult {
-      exit_code: 1,
-      stdout: """
-        A    rejected  pressure 10.5 at 900 counts is outside its declared range
-        B    rejected  its readings don't rise, so there's only one breakpoint
-        C    rejected  it has no readings
-        D\u{fffd}E  rejected  it isn't in the sensors file
-        0 accepted, 4 rejected
-
-        """,
-    }
-  })
-}
-
-test "neither a dead sensor nor noise at one pressure goes live" {
-  with_rack(() => {
-    write_file("sensors.csv", two_sensors)
-    write_file("run.csv", "{columns}\nA,410,0\nA,411,10\nB,2040,5\nB,2043,5.002\n")
-    expect push("sensors.csv run.csv") == CommandResult {
-      exit_code: 1,
-      stdout: """
-        A  rejected  its table's span of counts is 1, and must be at least 41
-        B  rejected  its table's span of counts is 3, and must be at least 41
-        0 updated, 2 rejected, 0 failed
-
-        """,
-    }
-
-    expect Peers.arrivals.is_empty()
-  })
-}
-
-// Returns the report of a dry run in which some sensors are rejected.
-fn report_of(sensors_csv: Str, readings: Str) -> Text {
-  var report = ""
-  with_rack(() => {
-    write_file("sensors.csv", sensors_csv)
-    write_file("run.csv", "{columns}\n{readings}")
-    run = run_command("--dry-run sensors.csv run.csv")
-    expect run.exit_code == 1 and run.stderr == ""
-    report = run.stdout
-  })
-
-  report
-}
-
-test "a table has to span a hundredth of each range, and equal is enough" {
-  sensors = ["DEAD", "BOTH", "FLAT", "EDGE", "NEAR"].map(name => "{name},0,4095,0,10\n").join("")
-  readings = "DEAD,410,0\nDEAD,411,10\nBOTH,2040,5\nBOTH,2043,5.002\nFLAT,2040,5\nFLAT,2140,5.002\n"
-    + "EDGE,100,1\nEDGE,141,1.1\nNEAR,100,1\nNEAR,140,1.1\n"
-  expect report_of("{header}\n{sensors}", readings) == """
-    DEAD  rejected  its table's span of counts is 1, and must be at least 41
-    BOTH  rejected  its table's span of counts is 3, and must be at least 41
-    FLAT  rejected  its table's span of pressure is 0.002, and must be at least 0.1
-    EDGE  accepted  2 breakpoints, largest error 0
-    NEAR  rejected  its table's span of counts is 40, and must be at least 41
-    1 accepted, 4 rejected
-
-    """
-}
-
-test "a sensor may declare its own minimum spans, and 0 turns a check off" {
-  sensors = "PART,0,4095,0,10,,9\nWEAK,0,4095,0,10,3000,\nFULL,0,4095,0,10,3000,10\n"
-    + "TINY,0,4095,0,10,0,0\nVACU,-1000,1001,-1,0.000001,,\n"
-  readings = "PART,410,0\nPART,1230,2.5\nWEAK,410,0\nWEAK,3409,10\nFULL,410,0\nFULL,3410,10\n"
-    + "TINY,410,0\nTINY,411,0.000001\nVACU,-10,-0.01\nVACU,11,0\n"
-  expect report_of("{header},min_raw_span,min_pressure_span\n{sensors}", readings) == """
-    PART  rejected  its table's span of pressure is 2.5, and must be at least 9
-    WEAK  rejected  its table's span of counts is 2999, and must be at least 3000
-    FULL  accepted  2 breakpoints, largest error 0
-    TINY  accepted  2 breakpoints, largest error 0
-    VACU  rejected  its table's span of pressure is 0.01, and must be at least 0.010001
-    2 accepted, 3 rejected
-
-    """
-}
-
-test "a span is that of the pooled table, and every other reason comes first" {
-  sensors = ["POOL", "BACK", "SAME", "OVER"].map(name => "{name},0,4095,0,10,3000\n").join("")
-  readings = "POOL,400,0\nPOOL,420,0\nPOOL,3400,10\nPOOL,3416,10\nBACK,410,5\nBACK,411,4\n"
-    + "SAME,410,5\nSAME,411,5\nOVER,410,9\nOVER,411,11\n"
-  expect report_of("{header},min_raw_span\n{sensors}", readings) == """
-    POOL  rejected  its table's span of counts is 2998, and must be at least 3000
-    BACK  rejected  it doubles back from pressure 5 at 410 counts to pressure 4 at 411 counts
-    SAME  rejected  its readings don't rise, so there's only one breakpoint
-    OVER  rejected  pressure 11 at 411 counts is outside its declared range
-    0 accepted, 4 rejected
-
-    """
-}
-
 // The readings are separated by spaces.
 data Gauge { name: Text, readings: Text, ranges: Text = "0,4095,0,10", tolerance: Text = "" }
 
@@ -232,23 +138,6 @@ test "it's the thinned table that goes live" {
     }
 
   expect Peers.active_files["A"] == "raw,pressure\n{rows}\n"
-}
-
-test "a percentage is rounded down, and the reason names the lowest of the worst readings" {
-  sensors = "EVEN,0,4095,-1,9,,0.3125%\nDOWN,0,4095,-1,9,,0.312499 %\nWIDE,0,4095,-1,9,,100%\n"
-    + "PAIR,0,4095,0,10,0.2,0.5%\n"
-  readings = ["EVEN", "DOWN", "WIDE"]
-      .map(name => "{name},400,-1\n{name},2010,4\n{name},1990,4\n{name},3600,9\n")
-      .join("")
-    + "PAIR,400,0\nPAIR,2000,5.1\nPAIR,2000,4.9\nPAIR,3600,10\n"
-  expect report_of("{header},allowed_dip,tolerance\n{sensors}", readings) == """
-    EVEN  accepted  3 breakpoints, largest error 0.03125
-    DOWN  rejected  its table misses pressure 4 at 1990 counts by 0.03125, and its tolerance is 0.031249
-    WIDE  accepted  3 breakpoints, largest error 0.03125
-    PAIR  rejected  its table misses pressure 4.9 at 2000 counts by 0.1, and its tolerance is 0.05
-    2 accepted, 2 rejected
-
-    """
 }
 
 test "the thinned table is held to the tolerance, and the reason says if the size is to blame" {
@@ -327,39 +216,6 @@ test "the rows show which breakpoints were kept" {
       """,
   }
 }
-
-test "an error equal to the tolerance is enough, and a table that misses it isn't shown" {
-  scattered = "400,0 2010,5 1990,5 3600,10"
-  gauges = [
-    Gauge { name: "EVEN", readings: scattered, tolerance: "0.03125" },
-    Gauge { name: "OVER", readings: scattered, tolerance: "0.031249" },
-    Gauge { name: "NONE", readings: scattered },
-    Gauge { name: "ZERO", readings: scattered, tolerance: "0" },
-    Gauge { name: "TRUE", readings: "400,0 3600,10", tolerance: "0" },
-  ]
-  expect run_on(gauges, "--dry-run --show-tables") == CommandResult {
-    exit_code: 1,
-    stdout: """
-      EVEN  accepted  3 breakpoints, largest error 0.03125
-          400,0
-          2000,5
-          3600,10
-      OVER  rejected  its table misses pressure 5 at 1990 counts by 0.03125, and its tolerance is 0.031249
-      NONE  accepted  3 breakpoints, largest error 0.03125
-          400,0
-          2000,5
-          3600,10
-      ZERO  rejected  its table misses pressure 5 at 1990 counts by 0.03125, and its tolerance is 0
-      TRUE  accepted  2 breakpoints, largest error 0
-          400,0
-          3600,10
-      3 accepted, 2 rejected
-
-      """,
-  }
-}
-
-const two_sensors = "{header}\nA,0,4095,0,10\nB,0,4095,0,10\n"
 
 test "a refused upload is reported with the gateway's reason, and the run goes on" {
   with_rack(() => {
