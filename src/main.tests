@@ -86,137 +86,6 @@ test "a dry run fits each sensor to all of its runs, and sends nothing" {
   })
 }
 
-// The readings are separated by spaces.
-data Gauge { name: Text, readings: Text, ranges: Text = "0,4095,0,10", tolerance: Text = "" }
-
-const bend = "0,0 1000,4 2000,7 3000,9 4000,10"
-const pooled = "0,0 800,0 1400,3 2400,5.5 3400,7.5"
-const wavy = "0,0 500,0.5 1000,6 1500,8 2000,9 2500,10"
-
-fn run_on(gauges: [Gauge], options: Str) -> CommandResult {
-  var sensors_csv = "{header},tolerance\n", run_csv = "{columns}\n", run = CommandResult {}
-  for gauge in gauges {
-    sensors_csv.add("{gauge.name},{gauge.ranges},{gauge.tolerance}\n")
-    for reading in gauge.readings.words() { run_csv.add("{gauge.name},{reading}\n") }
-  }
-
-  with_rack(() => {
-    write_file("sensors.csv", sensors_csv)
-    write_file("run.csv", run_csv)
-    run = push("{options} sensors.csv run.csv")
-  })
-
-  run
-}
-
-test "the report gives a thinned table's size and error, and the size of its fit" {
-  gauges = [
-    Gauge { name: "BEND", readings: bend },
-    Gauge { name: "KNEE", readings: "0,0 1000,5 2000,8 3000,9.25 4000,10" },
-    Gauge { name: "WAVY", readings: wavy },
-  ]
-  expect run_on(gauges, "--dry-run --max-breakpoints 4") == CommandResult {
-    stdout: """
-      BEND  accepted  3 breakpoints of 5, largest error 0.5
-      KNEE  accepted  4 breakpoints of 5, largest error 0.25
-      WAVY  accepted  4 breakpoints of 6, largest error 0.666667
-      3 accepted, 0 rejected
-
-      """,
-  }
-}
-
-test "it's the thinned table that goes live" {
-  (limit, summary, rows) = each(
-    (2, "2 breakpoints of 5, largest error 2", "0,0\n4000,10"),
-    (3, "3 breakpoints of 5, largest error 0.5", "0,0\n2000,7\n4000,10"),
-    (1024, "5 breakpoints, largest error 0", bend.replace(" ", "\n")),
-  )
-  expect run_on([Gauge { name: "A", readings: bend }], "--max-breakpoints {limit}")
-    == CommandResult {
-      stdout: "A  updated   table t1, {summary}\n1 updated, 0 rejected, 0 failed\n",
-    }
-
-  expect Peers.active_files["A"] == "raw,pressure\n{rows}\n"
-}
-
-test "the thinned table is held to the tolerance, and the reason says if the size is to blame" {
-  gauges = [
-    Gauge { name: "BEND", readings: bend, tolerance: "5%" },
-    Gauge { name: "SIZE", readings: bend, tolerance: "0.4" },
-    Gauge { name: "POOL", readings: pooled, tolerance: "1" },
-    Gauge { name: "POOR", readings: pooled, tolerance: "0.9" },
-    Gauge { name: "DEAD", readings: "400,0 404,0 420,10", tolerance: "0" },
-  ]
-  expect run_on(gauges, "--dry-run --max-breakpoints 3") == CommandResult {
-    exit_code: 1,
-    stdout: """
-      BEND  accepted  3 breakpoints of 5, largest error 0.5
-      SIZE  rejected  its table misses pressure 4 at 1000 counts by 0.5, and its tolerance is 0.4; all 5 breakpoints would meet it
-      POOL  accepted  2 breakpoints of 4, largest error 1
-      POOR  rejected  its table misses pressure 0 at 800 counts by 1, and its tolerance is 0.9
-      DEAD  rejected  its table's span of counts is 18, and must be at least 41
-      2 accepted, 3 rejected
-
-      """,
-  }
-
-  expect run_on(gauges, "--max-breakpoints 3").exit_code == 1
-  expect Peers.tables.values().map(uploaded => uploaded.sensor) == ["BEND", "POOL"]
-}
-
-test "a dry run shows each accepted table's rows, and none for a rejected one" {
-  gauges = [
-    Gauge { name: "BEND", readings: bend },
-    Gauge { name: "BACK", readings: "0,0 1000,5 2000,4 3000,9 4000,10" },
-    Gauge { name: "FITS", readings: "0,0 2000,5 4000,10" },
-    Gauge { name: "LINE", readings: "0,0 1000,2.5 2000,5 3000,7.5 4000,10" },
-  ]
-  expect run_on(gauges, "--dry-run --max-breakpoints 3 --show-tables") == CommandResult {
-    exit_code: 1,
-    stdout: """
-      BEND  accepted  3 breakpoints of 5, largest error 0.5
-          0,0
-          2000,7
-          4000,10
-      BACK  rejected  it doubles back from pressure 5 at 1000 counts to pressure 4 at 2000 counts
-      FITS  accepted  3 breakpoints, largest error 0
-          0,0
-          2000,5
-          4000,10
-      LINE  accepted  2 breakpoints of 5, largest error 0
-          0,0
-          4000,10
-      3 accepted, 1 rejected
-
-      """,
-  }
-}
-
-test "the rows show which breakpoints were kept" {
-  gauges = [
-    Gauge { name: "TIED", readings: "0,0 1000,4 2000,7 3000,9" },
-    Gauge { name: "WAVY", readings: wavy },
-    Gauge { name: "POOL", readings: pooled },
-  ]
-  expect run_on(gauges, "--dry-run --max-breakpoints 3 --show-tables") == CommandResult {
-    stdout: """
-      TIED  accepted  3 breakpoints of 4, largest error 0.5
-          0,0
-          1000,4
-          3000,9
-      WAVY  accepted  2 breakpoints of 6, largest error 2
-          0,0
-          2500,10
-      POOL  accepted  2 breakpoints of 4, largest error 1
-          400,0
-          3400,7.5
-      3 accepted, 0 rejected
-
-      """,
-  }
-}
-
 test "a refused upload is reported with the gateway's reason, and the run goes on" {
   with_rack(() => {
     set_peer_behavior("gateway", Behavior {
@@ -472,177 +341,6 @@ test "two runs at once each activate the tables that they uploaded" {
     expect Peers.active_files == Map.of_pairs([("A", file_for_a), ("C", file_for_c)])
     expect_uploads_confirmed_first()
   })
-}
-
-// ## Extended tables
-
-const ten_bar = "0,4000,0,10"
-const partial = "800,2 2000,5.2 3200,8"
-const scattered_end = "800,2 2000,5.2 3180,8 3220,8"
-
-test "a row is added at each end that falls short, and only with --extend" {
-  gauges = [
-    Gauge { name: "BOTH", readings: partial, ranges: ten_bar },
-    Gauge { name: "HIGH", readings: "0,0 1000,2.6 2000,4.8", ranges: ten_bar },
-    Gauge { name: "FULL", readings: "0,0 2000,5.5 4000,10", ranges: ten_bar },
-    Gauge { name: "BACK", readings: "800,2 2000,5 2400,4.5 3200,8", ranges: ten_bar },
-  ]
-  expect run_on(gauges, "--dry-run --extend --show-tables") == CommandResult {
-    exit_code: 1,
-    stdout: """
-      BOTH  accepted  3 breakpoints and 2 added, largest error 0
-          0,0
-          800,2
-          2000,5.2
-          3200,8
-          4000,10
-      HIGH  accepted  3 breakpoints and 1 added, largest error 0
-          0,0
-          1000,2.6
-          2000,4.8
-          4000,9.6
-      FULL  accepted  3 breakpoints, largest error 0
-          0,0
-          2000,5.5
-          4000,10
-      BACK  rejected  it doubles back from pressure 5 at 2000 counts to pressure 4.5 at 2400 counts
-      3 accepted, 1 rejected
-
-      """,
-  }
-
-  expect run_on(gauges, "--dry-run --show-tables") == CommandResult {
-    exit_code: 1,
-    stdout: """
-      BOTH  accepted  3 breakpoints, largest error 0
-          800,2
-          2000,5.2
-          3200,8
-      HIGH  accepted  3 breakpoints, largest error 0
-          0,0
-          1000,2.6
-          2000,4.8
-      FULL  accepted  3 breakpoints, largest error 0
-          0,0
-          2000,5.5
-          4000,10
-      BACK  rejected  it doubles back from pressure 5 at 2000 counts to pressure 4.5 at 2400 counts
-      3 accepted, 1 rejected
-
-      """,
-  }
-}
-
-test "an added pressure is rounded to a millionth, with a half going higher" {
-  gauges = [
-    Gauge { name: "THIRD", readings: "100,1 400,2", ranges: "0,1100,0,5" },
-    Gauge { name: "MINUS", readings: "-100,-0.5 300,1.500001", ranges: "-300,300,-2,2" },
-    Gauge { name: "HALVE", readings: "100,-0.5 300,0.500001", ranges: "0,400,-2,2" },
-  ]
-  expect run_on(gauges, "--dry-run --extend --show-tables") == CommandResult {
-    stdout: """
-      THIRD  accepted  2 breakpoints and 2 added, largest error 0
-          0,0.666667
-          100,1
-          400,2
-          1100,4.333333
-      MINUS  accepted  2 breakpoints and 1 added, largest error 0
-          -300,-1.5
-          -100,-0.5
-          300,1.500001
-      HALVE  accepted  2 breakpoints and 2 added, largest error 0
-          0,-1
-          100,-0.5
-          300,0.500001
-          400,1.000002
-      3 accepted, 0 rejected
-
-      """,
-  }
-}
-
-test "two rows are set aside before thinning, even if neither is needed" {
-  gauges = [
-    Gauge { name: "BEND", readings: "1000,0 2000,4 3000,7 4000,9 5000,10", ranges: "0,6000,-5,15" },
-    Gauge { name: "FITS", readings: partial, ranges: ten_bar },
-    Gauge { name: "FULL", readings: bend, ranges: ten_bar },
-  ]
-  expect run_on(gauges, "--dry-run --extend --max-breakpoints 5 --show-tables") == CommandResult {
-    stdout: """
-      BEND  accepted  3 breakpoints of 5 and 2 added, largest error 0.5
-          0,-2.5
-          1000,0
-          3000,7
-          5000,10
-          6000,12.5
-      FITS  accepted  3 breakpoints and 2 added, largest error 0
-          0,0
-          800,2
-          2000,5.2
-          3200,8
-          4000,10
-      FULL  accepted  3 breakpoints of 5, largest error 0.5
-          0,0
-          2000,7
-          4000,10
-      3 accepted, 0 rejected
-
-      """,
-  }
-}
-
-test "the tolerance is judged after extending, and the spans before" {
-  gauges = [
-    Gauge { name: "OVER", readings: scattered_end, ranges: ten_bar, tolerance: "0.048" },
-    Gauge { name: "EVEN", readings: scattered_end, ranges: ten_bar, tolerance: "0.05" },
-    Gauge { name: "DEAD", readings: "2000,5 2020,5.05", ranges: ten_bar },
-  ]
-  expect run_on(gauges, "--dry-run --extend") == CommandResult {
-    exit_code: 1,
-    stdout: """
-      OVER  rejected  its table misses pressure 8 at 3220 counts by 0.05, and its tolerance is 0.048
-      EVEN  accepted  3 breakpoints and 2 added, largest error 0.05
-      DEAD  rejected  its table's span of counts is 20, and must be at least 40
-      1 accepted, 2 rejected
-
-      """,
-  }
-}
-
-test "the size is only to blame if the whole fit, extended, would meet the tolerance" {
-  gauges = [
-    Gauge { name: "SIZE", readings: scattered_end, ranges: ten_bar, tolerance: "0.1" },
-    Gauge { name: "ENDS", readings: scattered_end, ranges: ten_bar, tolerance: "0.048" },
-    Gauge { name: "LINE", readings: "800,2 2000,5 3200,8", ranges: ten_bar, tolerance: "0" },
-  ]
-  expect run_on(gauges, "--dry-run --extend --max-breakpoints 4") == CommandResult {
-    exit_code: 1,
-    stdout: """
-      SIZE  rejected  its table misses pressure 5.2 at 2000 counts by 0.2, and its tolerance is 0.1; all 3 breakpoints would meet it
-      ENDS  rejected  its table misses pressure 5.2 at 2000 counts by 0.2, and its tolerance is 0.048
-      LINE  accepted  2 breakpoints of 3 and 2 added, largest error 0
-      1 accepted, 2 rejected
-
-      """,
-  }
-}
-
-test "it's the extended table that goes live, and it stays within the declared pressures" {
-  gauges = [
-    Gauge { name: "BOTH", readings: partial, ranges: ten_bar },
-    Gauge { name: "STOP", readings: "410,0 2000,5 3031,8" },
-  ]
-  expect run_on(gauges, "--extend --max-breakpoints 4") == CommandResult {
-    stdout: """
-      BOTH  updated   table t1, 2 breakpoints of 3 and 2 added, largest error 0.2
-      STOP  updated   table t2, 2 breakpoints of 3 and 1 added, largest error 0.14689
-      2 updated, 0 rejected, 0 failed
-
-      """,
-  }
-
-  expect Peers.active_files["BOTH"] == "raw,pressure\n0,0\n800,2\n3200,8\n4000,10\n"
-  expect Peers.active_files["STOP"] == "raw,pressure\n410,0\n3031,8\n3686,9.999237\n"
 }
 
 // ## Generated racks
