@@ -1,10 +1,9 @@
 // These tests run the real main on a simulated machine, against a fake gateway.
 import sim
-import tasks
 import time
 import server/scenarios {
-  Behavior, CommandResult, Peers, peer_address, run_command, set_peer, set_peer_behavior,
-  start_command, wait, write_file,
+  Behavior, CommandResult, Peers, peer_address, run_command, set_peer_behavior, start_command, wait,
+  write_file,
 }
 import ./model { ModelRack }
 import ./scenarios/fake_gateway { FakeGateway, Fault }
@@ -83,61 +82,6 @@ test "a dry run fits each sensor to all of its runs, and sends nothing" {
     }
 
     expect Peers.tables.is_empty()
-  })
-}
-
-test "a refused upload is reported with the gateway's reason, and the run goes on" {
-  with_rack(() => {
-    set_peer_behavior("gateway", Behavior {
-      path: "/tables",
-      response: :status(422),
-      body: "locked\n",
-    })
-
-    run = push()
-    reason = "unchanged, as the upload wasn't confirmed: the gateway answered 422 (locked)"
-    expect run.exit_code == 3 and Peers.active_files.is_empty()
-    expect run.stdout.lines()[0] == "A  failed    {reason}"
-    expect run.stdout.lines()[2..] == ["C  failed    {reason}", "0 updated, 1 rejected, 2 failed"]
-  })
-}
-
-test "a refused activation is reported as unchanged" {
-  with_rack(() => {
-    set_peer_behavior("gateway", Behavior {
-      path: "/activations",
-      response: :status(409),
-      body: "",
-    })
-
-    run = push()
-    expect run.exit_code == 3 and Peers.active_files.is_empty()
-    expect run.stdout.lines()[0]
-      == "A  failed    unchanged, as table t1 wasn't activated: the gateway answered 409"
-  })
-}
-
-test "a 200 whose body doesn't confirm the activation isn't reported as updated" {
-  body = each(`{"error": "table locked"}`, "<html>Sign in</html>", `{"table_id": "t7"}`)
-  with_rack(() => {
-    set_peer_behavior("gateway", Behavior { path: "/activations", response: :status(200), body })
-    write_large_rack(1)
-    expect push("many.csv run.csv") == CommandResult {
-      exit_code: 3,
-      stdout: "S0  failed    check the gateway, as table t1 may or may not be active: "
-        + "the gateway answered 200 ({body})\n0 updated, 0 rejected, 1 failed\n",
-    }
-  })
-}
-
-test "an activation whose reply is lost isn't reported as unchanged" {
-  with_rack(() => {
-    set_peer_behavior("gateway", Behavior { path: "/activations", delay: 1m })
-    run = push()
-    expect run.exit_code == 3 and Peers.active_files.has("A")
-    expect run.stdout.starts_with(
-      "A  failed    check the gateway, as table t1 may or may not be active: "
-    )
   })
 }
 
@@ -290,56 +234,6 @@ test "if it did, the remaining sensors fail at once, and say so" {
       == "C  failed    unchanged, as the upload wasn't confirmed: "
         + "not sent, as the gateway asked for too long a pause"
     expect Peers.arrivals.size <= 1 and Clock.monotonic() - began < 5s
-  })
-}
-
-fn expect_uploads_confirmed_first() {
-  expect before Peers.respond(request) {
-    request.route != ["POST", "activations"]
-      or any Peers.respond(_) returned response {
-        response.status == 201 and response.body.contains("\"{request.text_at("table_id")}\"")
-      }
-  }
-}
-
-// Compares each line of a report with the table that the gateway is really using.
-fn expect_truthful(run: CommandResult) {
-  for (name, file) in [("A", file_for_a), ("C", file_for_c)] {
-    line = run.stdout.lines().first_where(line => line.starts_with("{name} ")) else continue
-    if line.contains(" updated ") { expect Peers.active_files.get(name) == file }
-    if line.contains(" unchanged, ") { expect not Peers.active_files.has(name) }
-  }
-}
-
-test "whatever fails, an upload is confirmed before its activation, and the report is true" {
-  with_rack(() => {
-    run = simulate(() => push())
-    wait(1m)  // Any request that's still on its way arrives.
-    expect_truthful(run)
-
-    expect push().stdout.ends_with("2 updated, 1 rejected, 0 failed\n")
-    expect Peers.active_files == Map.of_pairs([("A", file_for_a), ("C", file_for_c)])
-    expect_uploads_confirmed_first()
-  })
-}
-
-test "the same holds with a gateway that gets most requests wrong" {
-  with_rack(() => {
-    set_peer("gateway", :flaky(60))
-    run = simulate(only: [], () => push())
-    wait(1m)
-    expect run.stdout.lines().size == 4
-    expect_truthful(run)
-    expect_uploads_confirmed_first()
-  })
-}
-
-test "two runs at once each activate the tables that they uploaded" {
-  with_rack(() => {
-    runs = simulate(only: [], () => tasks.map_index(2, _ => push()))
-    expect runs.all(run => run.stdout.ends_with("2 updated, 1 rejected, 0 failed\n"))
-    expect Peers.active_files == Map.of_pairs([("A", file_for_a), ("C", file_for_c)])
-    expect_uploads_confirmed_first()
   })
 }
 

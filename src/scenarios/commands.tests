@@ -2,7 +2,7 @@
 import server/scenarios { CommandResult, Peers, peer_address, run_command }
 import ../main { with_main_installed }
 import ./fake_gateway { FakeGateway }
-import ./racks { RackFiles }
+import ./racks { RackFiles, mixed_rack }
 
 with scenarios, Peers = FakeGateway {}
 
@@ -23,6 +23,12 @@ pub fn with_rack(rack: RackFiles, scene: fn(Calpush)) {
     rack.files.map(((name, contents)) => (name[..], contents[..])),
     () => scene(calpush),
   )
+}
+
+// Whatever the scene does, the rejected fit mustn't reach the gateway.
+pub fn with_mixed_rack(scene: fn(Calpush)) {
+  with_rack(mixed_rack(), scene)
+  expect Peers.tables.all((_, uploaded) => uploaded.sensor != "B")
 }
 
 pub fn dry_run(rack: RackFiles, options: Str = "") -> CommandResult {

@@ -52,3 +52,16 @@ pub fn rack_of(gauges: [Gauge]) -> RackFiles {
 pub fn sound_rack(sensor_count: Int) -> RackFiles {
   rack_of(List.filled_by(sensor_count, i => Gauge { name: "S{i}", readings: "400,0 3600,10" }))
 }
+
+// A and C are sound, and B doubles back.
+pub fn mixed_rack() -> RackFiles {
+  up = "{run_columns}\nA,100,0\nA,496,5\nA,900,10\nB,100,0\nB,600,5\nB,550,10\nC,0,0\n"
+  down = "{run_columns}\nA,504,5\nC,800,7.5\n"
+  RackFiles("{sensor_columns}\nA,0,1000,0,10\nB,0,1000,0,10\nC,0,1000,0,10\n", [up, down])
+}
+
+// The table file that each of that rack's sound sensors should get.
+pub const mixed_rack_tables: Map<Text, Text> = Map.of_pairs([
+  ("A", "raw,pressure\n100,0\n500,5\n900,10\n"),
+  ("C", "raw,pressure\n0,0\n800,7.5\n"),
+])
