@@ -1,5 +1,7 @@
 // The ways in which a scenario runs the command on a rack.
-import server/scenarios { CommandResult, Peers, peer_address, run_command }
+import server/scenarios {
+  CommandResult, HostProcess, Peers, peer_address, run_command, start_command,
+}
 import ../main { with_main_installed }
 import ./fake_gateway { FakeGateway }
 import ./racks { RackFiles, mixed_rack }
@@ -13,6 +15,10 @@ pub fn Calpush.run(self, options: Str) -> CommandResult { run_command("{options}
 
 pub fn Calpush.push(self, options: Str = "") -> CommandResult {
   @run("--gateway {peer_address("gateway")} {options}")
+}
+
+pub fn Calpush.start_push(self, options: Str = "") -> HostProcess {
+  start_command("--gateway {peer_address("gateway")} {options} {@operands}")
 }
 
 // Runs a scene, for a test that has more to do than run the command once.
