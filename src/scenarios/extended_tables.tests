@@ -91,6 +91,39 @@ test "an added pressure is rounded to a millionth, with a half going higher" {
   }
 }
 
+test "a table stops short where its line leaves the declared pressures" {
+  widest = "-1000000000000,1000000000000"
+  rack = rack_of([
+    Gauge { name: "STOP", readings: "410,0 3031,8" },
+    Gauge { name: "BOTH", readings: "1000,2 3000,8" },
+    Gauge { name: "NONE", readings: "1000,2 3000,8", ranges: "0,4095,1.997001,8.002999" },
+    Gauge { name: "HUGE", readings: "0,0 100000000000,300000000000", ranges: "{widest},{widest}" },
+  ])
+  expect dry_run(rack, "--extend --show-tables") == CommandResult {
+    stdout: """
+      STOP  accepted  2 breakpoints and 1 added, largest error 0
+          410,0
+          3031,8
+          3686,9.999237
+      BOTH  accepted  2 breakpoints and 2 added, largest error 0
+          334,0.002
+          1000,2
+          3000,8
+          3666,9.998
+      NONE  accepted  2 breakpoints, largest error 0
+          1000,2
+          3000,8
+      HUGE  accepted  2 breakpoints and 2 added, largest error 0
+          -333333333333,-999999999999
+          0,0
+          100000000000,300000000000
+          333333333333,999999999999
+      4 accepted, 0 rejected
+
+      """,
+  }
+}
+
 test "two rows are set aside before thinning, even if neither is needed" {
   rack = rack_of([
     Gauge { name: "BEND", readings: "1000,0 2000,4 3000,7 4000,9 5000,10", ranges: "0,6000,-5,15" },

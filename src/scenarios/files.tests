@@ -18,6 +18,30 @@ fn refusal_of(sensors_csv: [u8], runs: [[u8]]) -> Text {
   refusal_in(push(RackFiles(sensors_csv, runs)))
 }
 
+test "columns may come in any order, and names are reported in the order that they came" {
+  sensors_csv = "\u{feff}Max_Raw, Sensor ,min_raw,unit,min_pressure,max_pressure,unit\n"
+    + "4095,PT-2,0,counts,0,10,bar\n4095,PT-10,0,counts,0,10,bar\n4095,PT-1,0,counts,0,10,bar\n"
+  up = "{run_columns}\nZED,410,0\nPT-1,410,0\nPT-1,2040,5\nPT-1,3686,10\nPT-2,400,0\nPT-2,3600,10\n"
+  down = "Pressure,Raw,Sensor\r\n5,2051,PT-1\r\n1,700,AUX\r\n0,411, PT-1 \r\n"
+  expect dry_run(RackFiles(sensors_csv, [up, down]), "--show-tables") == CommandResult {
+    exit_code: 1,
+    stdout: """
+      PT-2   accepted  2 breakpoints, largest error 0
+          400,0
+          3600,10
+      PT-10  rejected  it has no readings
+      PT-1   accepted  3 breakpoints, largest error 0.018349
+          411,0
+          2046,5
+          3686,10
+      ZED    rejected  it isn't in the sensors file
+      AUX    rejected  it isn't in the sensors file
+      2 accepted, 3 rejected
+
+      """,
+  }
+}
+
 // ## Mistakes
 
 test "a mistake in the last run file stops every sensor's push" {
@@ -32,6 +56,16 @@ test "a run file has to be given, and every one has to exist" {
     expect refusal_in(run_command("{command} run1.csv gone.csv"))
       == "calpush: \"gone.csv\": no such file or folder\n"
   })
+}
+
+test "every run file has to have a reading" {
+  expect refusal_of(one_sensor, [run_of_a, "{run_columns}\n"])
+    == "calpush: \"run2.csv\": it has no readings\n"
+}
+
+test "a sensor can't be declared twice, even with the same limits" {
+  expect refusal_of("{two_sensors}A,0,4095,0,10\n", [run_of_a])
+    == "calpush: \"sensors.csv\": line 4: A is declared twice\n"
 }
 
 test "a minimum span that no table could reach is a mistake in the file" {
@@ -181,4 +215,9 @@ test "pressures are read as instruments log them, and shown without an exponent"
 test "a pressure with an exponent is never rounded" {
   expect refusal_of(one_sensor, ["{run_columns}\nA,410,0\nA,3686,9.9999999E+00\n"])
     == "calpush: \"run1.csv\": pressure: must be a number with at most 6 decimal places, on line 3\n"
+}
+
+test "counts with an exponent are refused, even if they're whole" {
+  expect refusal_of(one_sensor, ["{run_columns}\nA,410,0\nA,3.686E+03,1.0E+01\n"])
+    == "calpush: \"run1.csv\": raw: must be a whole number, on line 3\n"
 }

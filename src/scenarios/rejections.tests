@@ -24,6 +24,39 @@ test "a stray reading, a single one, none at all and an undeclared name each giv
   }
 }
 
+test "a fall is averaged out up to the allowed dip, and beyond that the fit doubles back" {
+  dipping = "100,0 500,5 502,4.5 900,10"
+  rack = rack_of([
+    Gauge { name: "EVEN", readings: dipping, allowed_dip: "0.5" },
+    Gauge { name: "OVER", readings: dipping, allowed_dip: "0.499999" },
+    Gauge { name: "STEP", readings: "100,0 500,5 510,4.6 520,4.2 900,10", allowed_dip: "0.5" },
+    Gauge { name: "FULL", readings: "100,0 4095,9 4095,10" },
+    Gauge {
+      name: "HALF",
+      readings: "-2,-1 -1,-1 1,0.000002 2,0.000001",
+      ranges: "-10,10,-1,1",
+      allowed_dip: "0.000001",
+    },
+  ])
+  expect dry_run(rack, "--show-tables") == CommandResult {
+    exit_code: 1,
+    stdout: """
+      EVEN  accepted  3 breakpoints, largest error 0.263158
+          100,0
+          501,4.75
+          900,10
+      OVER  rejected  it doubles back from pressure 5 at 500 counts to pressure 4.5 at 502 counts
+      STEP  rejected  it doubles back from pressure 5 at 500 counts to pressure 4.2 at 520 counts
+      FULL  rejected  it doubles back from pressure 10 at 4095 counts to pressure 9 at 4095 counts
+      HALF  accepted  2 breakpoints, largest error 0.333334
+          -1,-1
+          2,0.000002
+      2 accepted, 3 rejected
+
+      """,
+  }
+}
+
 // ## Minimum spans
 
 test "neither a dead sensor nor noise at one pressure goes live" {

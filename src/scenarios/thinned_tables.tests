@@ -66,6 +66,20 @@ test "the thinned table is held to the tolerance, and the reason says if the siz
   expect Peers.tables.values().map(uploaded => uploaded.sensor) == ["BEND", "POOL"]
 }
 
+test "a thinned table may meet a tolerance that its whole fit would miss" {
+  readings = "0,0 400,4 500,4 501,6 1000,10"
+  rack = rack_of([Gauge { name: "A", readings, ranges: "0,1000,0,10", tolerance: "1" }])
+  expect dry_run(rack, "--max-breakpoints 2 --show-tables") == CommandResult {
+    stdout: """
+      A  accepted  2 breakpoints of 4, largest error 1
+          0,0
+          1000,10
+      1 accepted, 0 rejected
+
+      """,
+  }
+}
+
 test "a dry run shows each accepted table's rows, and none for a rejected one" {
   rack = rack_of([
     Gauge { name: "BEND", readings: bend },
