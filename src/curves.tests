@@ -1,17 +1,4 @@
-import ./points { points }
-
-fn gauge(allowed_dip: Dip = 0) -> Sensor {
-  Sensor {
-    name: "PT-1",
-    min_raw: 0,
-    max_raw: 1000,
-    min_pressure: -1,
-    max_pressure: 10,
-    allowed_dip,
-    min_raw_span: 0,
-    min_pressure_span: 0,
-  }
-}
+import ./helpers { gauge, points }
 
 test "a run up and down, with noisy counts, is accepted" {
   run = points([(100, 0), (498, 5), (900, 10), (506, 5), (102, 0)])
@@ -28,18 +15,20 @@ test "a saturated sensor is rejected" {
 }
 
 test "a sensor whose counts fall with pressure is rejected" {
-  expect fit(gauge(1), points([(900, 0), (500, 5), (100, 10)])) fails :doubles_back(_, _)
+  expect fit(gauge(allowed_dip: 1), points([(900, 0), (500, 5), (100, 10)])) fails :doubles_back(
+    _, _,
+  )
 }
 
 test "a dip is averaged out up to the allowed size, and no further" {
   run = points([(100, 0), (500, 5), (502, 4.5), (900, 10)])
-  expect fit(gauge(0.5), run).breakpoints == points([(100, 0), (501, 4.75), (900, 10)])
-  expect fit(gauge(0.499999), run) fails :doubles_back(_, _)
+  expect fit(gauge(allowed_dip: 0.5), run).breakpoints == points([(100, 0), (501, 4.75), (900, 10)])
+  expect fit(gauge(allowed_dip: 0.499999), run) fails :doubles_back(_, _)
 }
 
 test "small dips that add up to a large one are rejected" {
   run = points([(100, 0), (500, 5), (510, 4.6), (520, 4.2), (900, 10)])
-  expect fit(gauge(0.5), run) fails :doubles_back(_, _)
+  expect fit(gauge(allowed_dip: 0.5), run) fails :doubles_back(_, _)
 }
 
 test "the ends of the declared range are in it, and nothing beyond them is" {
@@ -48,21 +37,25 @@ test "the ends of the declared range are in it, and nothing beyond them is" {
 
   strays = points([(-1, -1), (0, -1.000001), (1001, 10), (1000, 10.000001)])
   stray = strays[each(0..4)]
-  expect fit(gauge(1), ends + [stray]) fails Rejection.out_of_range(found) and found == stray
+  expect fit(gauge(allowed_dip: 1), ends + [stray]) fails Rejection.out_of_range(found)
+    and found == stray
 }
 
 test "a curve needs two breakpoints" {
   expect fit(gauge(), []) fails :no_readings
   expect fit(gauge(), points([(100, 1)])) fails :never_rises
   expect fit(gauge(), points([(100, 1), (900, 1)])) fails :never_rises
-  expect fit(gauge(1), points([(100, 1), (100, 2)])) fails :never_rises
+  expect fit(gauge(allowed_dip: 1), points([(100, 1), (100, 2)])) fails :never_rises
 }
 
 test "a rise that's smaller than the allowed dip is accepted, unless the run ends no higher" {
   rising = points([(100, 1), (900, 1.000001)])
-  expect fit(gauge(5), rising).breakpoints == rising
-  expect fit(gauge(1), points([(100, 1), (400, 0), (600, 2), (900, 1)])).breakpoints.size == 2
-  expect fit(gauge(1), points([(100, 1), (400, 1.5), (900, 0.5)])) fails :never_rises
+  expect fit(gauge(allowed_dip: 5), rising).breakpoints == rising
+  expect fit(
+    gauge(allowed_dip: 1),
+    points([(100, 1), (400, 0), (600, 2), (900, 1)]),
+  ).breakpoints.size == 2
+  expect fit(gauge(allowed_dip: 1), points([(100, 1), (400, 1.5), (900, 0.5)])) fails :never_rises
 }
 
 type Small = Int where 0 <= it <= 6
@@ -75,7 +68,7 @@ test "any run is rejected for a real reason, or gives a rising curve within it" 
   run = pairs.map(((raw, units)) => Point { raw, pressure: Millionths.units(units) })
   has_reversal =
     run.any(a => run.any(b => a.raw <= b.raw and a.pressure.units > b.pressure.units + dip))
-  curve = fit(gauge(Millionths.units(dip)), run) catch rejection {
+  curve = fit(gauge(allowed_dip: Millionths.units(dip)), run) catch rejection {
     expect (rejection is :doubles_back(_, _)) == has_reversal
     if rejection is :never_rises and dip == 0 {
       expect run.all(reading => reading.pressure == run[0].pressure)

@@ -1,4 +1,4 @@
-import ./points { points }
+import ./helpers { points }
 
 test "the curve is straight between breakpoints, and flat beyond them" {
   breakpoints = points([(100, 0), (400, 1), (900, 10)])

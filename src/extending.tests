@@ -1,19 +1,5 @@
 import ./model
-import ./points { modeled, points }
-import ./sensors { Pressure }
-
-fn gauge(counts: (Counts, Counts), pressures: (Pressure, Pressure)) -> Sensor {
-  Sensor {
-    name: "PT-1",
-    min_raw: counts.0,
-    max_raw: counts.1,
-    min_pressure: pressures.0,
-    max_pressure: pressures.1,
-    allowed_dip: 0,
-    min_raw_span: 0,
-    min_pressure_span: 0,
-  }
-}
+import ./helpers { gauge, modeled, points, widest_gauge }
 
 test "the line goes through the first and last breakpoints, whatever the end segments do" {
   noisy = points([(800, 2), (801, 3), (3199, 7), (3200, 8)])
@@ -49,7 +35,7 @@ test "it's the rounded pressure that has to be in range" {
 
 test "the steepest and the flattest lines are exact in the widest ranges" {
   limit = 1_000_000_000_000
-  widest = gauge((-limit, limit), (-1_000_000_000_000, 1_000_000_000_000))
+  widest = widest_gauge()
   steep = points([(0, 0), (1, 1_000_000_000_000)])
   expect extended(steep, widest) == points([(-1, -1_000_000_000_000)]) + steep
 

@@ -3,8 +3,7 @@ import client
 import fake_net
 import test_peers { Step, response_steps, with_peers }
 import ./curves
-import ./points { points }
-import ./sensors { Sensor }
+import ./helpers { gauge, points }
 
 with fake_net, Http = client.new_pool(quiet: true), Turns = limiter(rate: 2)
 
@@ -12,21 +11,10 @@ const expected_file = "raw,pressure\n100,-0.5\n500,5\n900,10.000001\n"
 const expected_checksum = "565455dfac2d3a34c63a8605bdbc2cbb9ce9e8b3dc2fca9b4401d2a6b7487738"
 
 fn sample_curve() -> Curve {
-  sensor = Sensor {
-    name: "PT-1",
-    min_raw: 0,
-    max_raw: 1000,
-    min_pressure: -1,
-    max_pressure: 11,
-    allowed_dip: 0,
-    min_raw_span: 0,
-    min_pressure_span: 0,
-  }
-
-  curves.fit(sensor, points([(100, -0.5), (500, 5), (900, 10.000001)])) catch _ {
-    panic("it rises")
-  }
+  curves.fit(gauge(pressures: (-1, 11)), points([(100, -0.5), (500, 5), (900, 10.000001)]))
 }
+
+fn sample_table() -> StoredTable { StoredTable { sensor: "PT-1", id: "t1" } }
 
 fn receipt(sensor: Str = "PT-1", sum: Str = expected_checksum, table_id: Str = "t1") -> Text {
   json.object().put("table_id", table_id).put("sensor", sensor).put("sha256", sum).finish()
@@ -35,6 +23,11 @@ fn receipt(sensor: Str = "PT-1", sum: Str = expected_checksum, table_id: Str = "
 fn reply(status: Int, body: Str = "") -> List<Step> { response_steps(20, status, body) }
 fn drop_connection() -> List<Step> { [Step { action: :reset }] }
 fn stay_silent() -> List<Step> { [] }
+
+// Responds and keeps the connection open.
+fn reply_with_header(status: Int, header: Str) -> List<Step> {
+  [test_peers.send(20, "HTTP/1.1 {status} X\r\n{header}\r\ncontent-length: 0\r\n\r\n")]
+}
 
 // Sends the start of a reply, and then ends the connection.
 fn break_off(start: Str) -> List<Step> { [test_peers.send(20, start), Step { action: :close }] }
@@ -47,7 +40,7 @@ fn against(
   program: concurrent fn(Gateway),
   dials: List<fake_net.ConnectOutcome> = [],
 ) -> List<Heard> {
-  gateway = at("http://gateway:80", rate: 2) catch _ { panic("it's a URL") }
+  gateway = at("http://gateway:80", rate: 2)
   var heard = List<Heard>()
   run = with_peers(
     1h,
@@ -66,8 +59,7 @@ fn against(
 
 test "an upload is a form with the table file and its metadata" {
   heard = against([reply(201, receipt())], gateway => {
-    stored = gateway.upload(sample_curve()) catch _ { panic("it was confirmed") }
-    expect stored == StoredTable { sensor: "PT-1", id: "t1" }
+    expect gateway.upload(sample_curve()) == sample_table()
   })
 
   [request] = heard else panic("one request is enough")
@@ -113,15 +105,13 @@ test "a receipt for another sensor or file doesn't confirm an upload" {
 
 test "a receipt may have its checksum in capitals" {
   _ = against([reply(200, receipt(sum: expected_checksum.upper_ascii()))], gateway => {
-    expect (gateway.upload(sample_curve()) catch _ { panic("it was confirmed") }) == sample_table()
+    expect gateway.upload(sample_curve()) == sample_table()
   })
 }
 
-fn sample_table() -> StoredTable { StoredTable { sensor: "PT-1", id: "t1" } }
-
 test "an activation names the sensor and the stored table" {
   heard = against([reply(each(200, 201, 204))], gateway => {
-    gateway.activate(sample_table()) catch _ { panic("it was confirmed") }
+    expect gateway.activate(sample_table()) succeeds
   })
 
   [request] = heard else panic("one request is enough")
@@ -140,11 +130,11 @@ test "a blank body confirms an activation, and so does an object that doesn't co
     receipt(),
   )
   _ = against([reply(each(200, 201), body)], gateway => {
-    gateway.activate(sample_table()) catch _ { panic("it was confirmed") }
+    expect gateway.activate(sample_table()) succeeds
   })
 }
 
-test "after any other body, an activation may have been done, and isn't tried again" {
+test "after a body that doesn't confirm it, an activation may have been done, and isn't tried again" {
   body = each(
     "OK",
     "null",
@@ -183,7 +173,7 @@ test "an activation without a clear answer may have been done" {
 test "an upload is tried again after a passing fault, three times in all" {
   fault = each(drop_connection(), stay_silent(), reply(429), reply(503))
   heard = against([fault, fault, reply(201, receipt()), fault], gateway => {
-    expect (gateway.upload(sample_curve()) catch _ { panic("it was confirmed") }) == sample_table()
+    expect gateway.upload(sample_curve()) == sample_table()
     expect gateway.upload(sample_curve()) fails :not_confirmed(_)
   })
 
@@ -207,14 +197,9 @@ test "a refusal doesn't settle an earlier try that was lost" {
   })
 }
 
-// Responds and keeps the connection open.
-fn reply_with_header(status: Int, header: Str) -> List<Step> {
-  [test_peers.send(20, "HTTP/1.1 {status} X\r\n{header}\r\ncontent-length: 0\r\n\r\n")]
-}
-
 test "a gateway that asks for a wait gets it" {
   heard = against([reply_with_header(429, "retry-after: 7"), reply(200)], gateway => {
-    gateway.activate(sample_table()) catch _ { panic("it was confirmed") }
+    expect gateway.activate(sample_table()) succeeds
   })
 
   expect heard.size == 2 and heard[1].at_ms - heard[0].at_ms >= 7000
@@ -225,7 +210,7 @@ test "a gateway whose clock is wrong gets the wait that it asked for" {
   wait = each("Thu, 01 Jan {year} 09:00:07 GMT", "7")
   headers = "date: Thu, 01 Jan {year} 09:00:00 GMT\r\nretry-after: {wait}"
   heard = against([reply_with_header(429, headers), reply(200)], gateway => {
-    gateway.activate(sample_table()) catch _ { panic("it was confirmed") }
+    expect gateway.activate(sample_table()) succeeds
   })
 
   expect heard.size == 2 and 7000 <= heard[1].at_ms - heard[0].at_ms < 8000
@@ -234,7 +219,7 @@ test "a gateway whose clock is wrong gets the wait that it asked for" {
 test "a gateway that asks for a wait gets it, even if its explanation breaks off" {
   busy = break_off("HTTP/1.1 429 X\r\nretry-after: 7\r\ncontent-length: 9\r\n\r\nslow")
   heard = against([busy, reply(201, receipt())], gateway => {
-    expect (gateway.upload(sample_curve()) catch _ { panic("it was confirmed") }) == sample_table()
+    expect gateway.upload(sample_curve()) == sample_table()
   })
 
   expect heard.size == 2 and heard[1].at_ms - heard[0].at_ms >= 7000
@@ -243,7 +228,7 @@ test "a gateway that asks for a wait gets it, even if its explanation breaks off
 test "an upload whose receipt breaks off is tried again" {
   half_receipt = break_off("HTTP/1.1 201 X\r\ncontent-length: 99\r\n\r\n\{\"table_id\"")
   _ = against([half_receipt, reply(201, receipt())], gateway => {
-    expect (gateway.upload(sample_curve()) catch _ { panic("it was confirmed") }) == sample_table()
+    expect gateway.upload(sample_curve()) == sample_table()
   })
 }
 
@@ -267,7 +252,7 @@ test "wherever a reply is cut, the request is tried again, after any wait that w
     } else if is_refused {
       expect gateway.activate(sample_table()) fails :not_done(_)
     } else {
-      gateway.activate(sample_table()) catch _ { panic("it was confirmed") }
+      expect gateway.activate(sample_table()) succeeds
     }
   })
 
@@ -295,9 +280,7 @@ test "a gateway that asks for hours doesn't hold up the run" {
 test "a try that follows a dropped connection waits its turn too" {
   kept_open = reply_with_header(200, "connection: keep-alive")
   heard = against([kept_open, [Step { action: each(:reset, :close) }], kept_open], gateway => {
-    for _ in 0..3 {
-      gateway.activate(sample_table()) catch _ { panic("it was confirmed") }
-    }
+    for _ in 0..3 { expect gateway.activate(sample_table()) succeeds }
   })
 
   expect heard.size == 4
@@ -306,9 +289,7 @@ test "a try that follows a dropped connection waits its turn too" {
 
 test "a request that's slow to connect doesn't crowd the next one" {
   heard = against([reply(200)], dials: [:delay(900), :delay(0)], program: gateway => {
-    for _ in 0..3 {
-      gateway.activate(sample_table()) catch _ { panic("it was confirmed") }
-    }
+    for _ in 0..3 { expect gateway.activate(sample_table()) succeeds }
   })
 
   expect heard.size == 3

@@ -1,4 +1,4 @@
-import ./points { points }
+import ./helpers { points }
 
 expect breakpoints([]).is_empty()
 

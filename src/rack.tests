@@ -1,4 +1,4 @@
-import ./points { points }
+import ./helpers { points }
 
 const header = "sensor,min_raw,max_raw,min_pressure,max_pressure"
 
@@ -58,7 +58,7 @@ test "a minimum span may be anything from 0 to the width of its range" {
   expect minimum_spans("{header_with_spans}\n{widest}\n") == (width, 2_000_000_000_000)
 }
 
-test "any other minimum span is a mistake that names its column" {
+test "a minimum span outside its range's width is a mistake that names its column" {
   (spans, problem) = each(
     ("-1,", "min_raw_span: must be at least 0"),
     ("1.5,", "min_raw_span: must be a whole number"),
@@ -105,7 +105,7 @@ test "a tolerance that's unreadable is a mistake that names its column" {
     == "tolerance: must be a pressure or a percentage, with at most 6 decimal places, on line 2"
 }
 
-test "so is one that's negative or wider than its range, even if rounding would hide that" {
+test "a tolerance can't be negative or wider than its range, even if rounding would hide that" {
   cell = each("-0.000001", "-0.000001%", "10.000001", "100.000001%")
   expect problem_in_sensors("{header},tolerance\nA,0,9,-1,9,{cell}\n")
     == "tolerance must be from 0 to 100% of its range's width, on line 2"

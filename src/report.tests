@@ -1,4 +1,4 @@
-import ./points { points }
+import ./helpers { points }
 
 test "a reply without the right receipt is explained" {
   unconfirmed = "A  failed    unchanged, as the upload wasn't confirmed"

@@ -1,21 +1,7 @@
 import ./curves
-import ./points { points }
-import ./sensors { Sensor }
+import ./helpers { points, widest_gauge }
 
-fn file_for(readings: [Point]) -> Text {
-  widest = Sensor {
-    name: "PT-1",
-    min_raw: -1_000_000_000_000,
-    max_raw: 1_000_000_000_000,
-    min_pressure: -1_000_000_000_000,
-    max_pressure: 1_000_000_000_000,
-    allowed_dip: 0,
-    min_raw_span: 0,
-    min_pressure_span: 0,
-  }
-
-  table_file(curves.fit(widest, readings) catch _ { panic("it rises") })
-}
+fn file_for(readings: [Point]) -> Text { table_file(curves.fit(widest_gauge(), readings)) }
 
 test "values around zero keep their signs" {
   expect file_for(points([(-20, -10), (-10, -0.5), (-1, -0.000001), (0, 0), (1, 0.000001)]))

@@ -1,5 +1,5 @@
 import ./model
-import ./points { modeled, points }
+import ./helpers { modeled, points }
 
 fn table_for(readings: [Point], limit: MaxBreakpoints?) -> List<Point> {
   thinned(pooling.breakpoints(readings), readings, limit)
