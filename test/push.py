@@ -1,15 +1,10 @@
 #!/usr/bin/env python3
-# Pushes a full rack, of over a million readings, to a gateway on a real socket. The gateway reads
-# the form with Python's own parser, and misbehaves for three of the sensors.
-import email
-import hashlib
-import http.server
-import json
-import os
+# Pushes a full rack, of over a million readings, to a gateway on a real socket. The gateway
+# misbehaves for three of the sensors.
 import random
 import subprocess
-import threading
-import time
+
+from harness import SENSOR_COLUMNS, Gateway, command, write_rack
 
 RATE = 20
 SWEEP_READINGS = 200_000
@@ -21,91 +16,41 @@ def true_counts(pressure):
     return round(1000 + 500 * pressure + pressure**2)
 
 
-random.seed(1)
-with open("sensors.csv", "w") as sensors:
-    sensors.write("sensor,min_raw,max_raw,min_pressure,max_pressure,allowed_dip\n")
-    sensors.writelines(f"{name},0,65535,0,100,\n" for name in stepped)
-    sensors.write("SWEEP,0,16777215,0,100,0.01\n")
-
-with open("run.csv", "w") as run:
-    run.write("sensor,raw,pressure\n")
+def readings():
     for pressure in range(0, 101, 10):
         for name in stepped:
             counts = true_counts(35 if (name, pressure) == (REVERSED, 50) else pressure)
-            run.writelines(f"{name},{counts + random.randint(-9, 9)},{pressure}\n" for _ in range(2000))
+            yield from (f"{name},{counts + random.randint(-9, 9)},{pressure}" for _ in range(2000))
     for step in range(SWEEP_READINGS):
-        run.write(f"SWEEP,{1000 + 80 * step + random.randint(-200, 200)},{step / 2000:.4f}\n")
-
-tables, active, arrivals, dropped = {}, {}, [], []
+        yield f"SWEEP,{1000 + 80 * step + random.randint(-200, 200)},{step / 2000:.4f}"
 
 
-class Gateway(http.server.BaseHTTPRequestHandler):
-    protocol_version = "HTTP/1.1"
-
-    def do_POST(self):
-        arrivals.append(time.monotonic())
-        body = self.rfile.read(int(self.headers["Content-Length"]))
-        {"/tables": self.store, "/activations": self.activate}[self.path](body)
-
-    def store(self, body):
-        form = email.message_from_bytes(f"Content-Type: {self.headers['Content-Type']}\r\n\r\n".encode() + body)
-        parts = {
-            part.get_param("name", header="content-disposition"): part.get_payload(decode=True)
-            for part in form.get_payload()
-        }
-        sensor, file = json.loads(parts["metadata"])["sensor"], parts["table"]
-        if sensor == REFUSED:
-            return self.reply(422, {"error": "locked"})
-        if sensor == DROPPED_ONCE and not dropped:
-            dropped.append(sensor)
-            self.close_connection = True
-            return
-        if sensor == CORRUPTED:
-            file = file[:-2]
-
-        table_id = f"t{len(tables)}"
-        tables[table_id] = (sensor, file)
-        self.reply(201, {"table_id": table_id, "sensor": sensor, "sha256": hashlib.sha256(file).hexdigest()})
-
-    def activate(self, body):
-        request = json.loads(body)
-        sensor, file = tables[request["table_id"]]
-        assert sensor == request["sensor"]
-        rows = [line.split(",") for line in file.decode().splitlines()[1:]]
-        active[sensor] = [(int(raw), float(pressure)) for raw, pressure in rows]
-        self.reply(200, {})
-
-    def reply(self, status, value):
-        body = json.dumps(value).encode()
-        self.send_response(status)
-        self.send_header("Content-Length", str(len(body)))
-        self.end_headers()
-        self.wfile.write(body)
-
-    def log_message(self, *_):
-        pass
+def points(rows):
+    return [(int(raw), float(pressure)) for raw, pressure in (row.split(",") for row in rows)]
 
 
-server = http.server.ThreadingHTTPServer(("127.0.0.1", int(os.environ["PORT"])), Gateway)
-threading.Thread(target=server.serve_forever, daemon=True).start()
+random.seed(1)
+sensors = [f"{name},0,65535,0,100," for name in stepped] + ["SWEEP,0,16777215,0,100,0.01"]
+write_rack(sensors, readings(), sensor_columns=f"{SENSOR_COLUMNS},allowed_dip")
 
-url = f"http://127.0.0.1:{server.server_port}"
-command = [os.environ["PROGRAM"], "--gateway", url, "--rate", str(RATE), "--show-tables", "sensors.csv", "run.csv"]
-result = subprocess.run(command, capture_output=True, text=True, timeout=120)
+with Gateway({REFUSED: "refused", DROPPED_ONCE: "dropped once", CORRUPTED: "corrupted"}) as gateway:
+    push = command("--gateway", gateway.url, "--rate", RATE, "--show-tables")
+    result = subprocess.run(push, capture_output=True, text=True, timeout=120)
+
 *entries, totals = result.stdout.replace("\n    ", ";").splitlines()
 lines = [entry.split(";")[0] for entry in entries]
 print(*lines, totals, result.stderr, sep="\n")
 
+active = {sensor: points(file.decode().splitlines()[1:]) for sensor, file in gateway.activated}
 expected = dict.fromkeys(stepped + ["SWEEP"], "updated") | {REFUSED: "failed", CORRUPTED: "failed", REVERSED: "rejected"}
 assert [tuple(line.split()[:2]) for line in lines] == list(expected.items())
 assert (result.returncode, totals, result.stderr) == (3, "46 updated, 1 rejected, 2 failed", "")
 assert set(active) == {name for name, status in expected.items() if status == "updated"}
-assert all(sensor != REVERSED for sensor, _ in tables.values())
-assert all(later - earlier > 1 for earlier, later in zip(arrivals, arrivals[RATE:]))
+assert all(sensor != REVERSED for sensor, _ in gateway.tables.values())
+assert all(later - earlier > 1 for earlier, later in zip(gateway.arrivals, gateway.arrivals[RATE:]))
 
 for entry in entries:
-    shown = [row.split(",") for row in entry.split(";")[1:]]
-    assert [(int(raw), float(pressure)) for raw, pressure in shown] == active.get(entry.split()[0], [])
+    assert points(entry.split(";")[1:]) == active.get(entry.split()[0], [])
 
 sweep = active.pop("SWEEP")
 assert len(sweep) > SWEEP_READINGS / 10
