@@ -1,84 +1,6 @@
 #!/usr/bin/env python3
-# Thins two hundred sweeps of 10,000 readings, with and without --extend, and checks the rows that are
-# shown against the readings.
-import bisect
-import os
-import random
-import subprocess
-import time
+# Thins many large sweeps to a small table, and a few to the largest.
+from sweeps import checked_tables
 
-SENSORS, READINGS = 200, 10_000
-TOLERANCE = 100_000  # Pressures are in millionths. This is 0.1% of the range.
-
-
-def written(pressure):
-    return f"{pressure // 10**6}.{pressure % 10**6:06}"
-
-
-def millionths(text):
-    whole, _, fraction = text.partition(".")
-    return int(whole + fraction.ljust(6, "0"))
-
-
-def largest_error(table, readings):
-    counts = [raw for raw, _ in table]
-    worst = 0
-    for raw, pressure in readings:
-        raw = min(max(raw, counts[0]), counts[-1])
-        at = max(bisect.bisect_left(counts, raw), 1)
-        (low_raw, low), (high_raw, high) = table[at - 1], table[at]
-        width = high_raw - low_raw
-        worst = max(worst, abs(low + (2 * (high - low) * (raw - low_raw) + width) // (2 * width) - pressure))
-    return worst
-
-
-random.seed(1)
-curved = [(1000 + 80 * step + step**2 // 500 + random.randint(-100, 100), 10_000 * step) for step in range(READINGS)]
-
-# A zigzag is the slow case, as each added breakpoint splits off only a little of a long segment.
-zigzag = [(80 * step, 10_000 * step + 4000 * (step % 2)) for step in range(READINGS)]
-sweeps = [curved, zigzag]
-
-
-def thin(sensor_count, limit, *options):
-    with open("sensors.csv", "w") as sensors:
-        sensors.write("sensor,min_raw,max_raw,min_pressure,max_pressure,allowed_dip,tolerance\n")
-        sensors.writelines(f"S{number},0,16777215,0,100,0.1,0.1%\n" for number in range(sensor_count))
-    with open("run.csv", "w") as run:
-        run.write("raw,pressure,sensor\n")
-        rows = ["".join(f"{raw},{written(pressure)},NAME\n" for raw, pressure in sweep) for sweep in sweeps]
-        run.writelines(rows[number % 2].replace("NAME", f"S{number}") for number in range(sensor_count))
-
-    started = time.monotonic()
-    command = [os.environ["PROGRAM"], "--dry-run", "--show-tables", "--max-breakpoints", str(limit), *options, "sensors.csv", "run.csv"]
-    report = subprocess.run(command, capture_output=True, text=True, timeout=30, check=True).stdout
-    print(f"{sensor_count} sweeps were thinned to {limit}", *options, f"in {time.monotonic() - started:.1f} s")
-
-    *lines, totals = report.replace("\n    ", ";").splitlines()
-    assert totals == f"{sensor_count} accepted, 0 rejected" and len(lines) == sensor_count
-    entries = [line.split("accepted  ")[1] for line in lines]
-    assert entries == entries[:2] * (sensor_count // 2)
-    tables = []
-    for entry, sweep in zip(entries, sweeps):
-        summary, *rows = entry.split(";")
-        table = [(int(raw), millionths(pressure)) for raw, pressure in (row.split(",") for row in rows)]
-        added = int(summary.split(" added")[0].split()[-1]) if options else 0
-        assert 2 <= len(table) <= limit and summary.startswith(f"{len(table) - added} breakpoints of ")
-        assert millionths(summary.split()[-1]) == largest_error(table, sweep) <= TOLERANCE
-        tables.append(table)
-    return tables
-
-
-# Both sweeps start at the lowest pressure, and their lines reach the highest long before max_raw.
-def extend(table):
-    (first_raw, first), (last_raw, last) = table[0], table[-1]
-    width = last_raw - first_raw
-    line = ((raw, first + (2 * (last - first) * (raw - first_raw) + width) // (2 * width)) for raw in range(last_raw + 1000))
-    in_range = [(raw, pressure) for raw, pressure in line if 0 <= pressure <= 100 * 10**6]
-    return sorted({in_range[0], *table, in_range[-1]})
-
-
-kept = thin(SENSORS, 32)
-assert thin(SENSORS, 34, "--extend") == [extend(table) for table in kept]
-thin(4, 1024)
-thin(4, 1024, "--extend")
+checked_tables(sensor_count=200, limit=32)
+checked_tables(sensor_count=4, limit=1024)
