@@ -1,7 +1,7 @@
 // Reads the sensors file and the run files, which are CSV.
 import csv
 import ./near_misses { looks_like_column, plain_form }
-import ./sensors { Counts, Millionths, Point, Pressure, PressureSpan, RawSpan, Sensor }
+import ./sensors { Counts, Dip, Millionths, Point, Pressure, PressureSpan, RawSpan, Sensor }
 
 pub type Rack {
   pub readonly sensors: Map<Text, Sensor>,
@@ -53,29 +53,6 @@ pub InvalidFile is Shown {
 
 type Name = Text where not it.is_empty(), "can't be blank"
 
-// csv refuses a positive exponent in a Decimal's cell, so a pressure is read through this type.
-data DecimalCell { value: Millionths }
-
-type DecimalText = Text
-  where not it.is_empty(), "is empty, but must be a number with at most 6 decimal places"
-
-DecimalCell is StandIn {
-  As = DecimalText
-  rejection = "must be a number with at most 6 decimal places"
-
-  fn stand_in(self) -> DecimalText { @value.text() }
-
-  fn from_stand_in(take text: DecimalText) -> DecimalCell? {
-    DecimalCell { value: try Millionths.read(text) }
-  }
-}
-
-type PressureCell = DecimalCell
-  where Pressure.of(it.value) is not none, "must be -1000000000000 to 1000000000000"
-
-type DipCell = PressureCell where it.value >= 0, "must be at least 0"
-type SpanCell = DecimalCell where it.value >= 0, "must be at least 0"
-
 // A tolerance as it's written: a pressure, or a percentage of the pressure range's width.
 data Tolerance { amount: Millionths, is_percentage: Bool }
 
@@ -107,24 +84,24 @@ data SensorRow {
   sensor: Name,
   min_raw: Counts,
   max_raw: Counts,
-  min_pressure: PressureCell,
-  max_pressure: PressureCell,
-  allowed_dip: DipCell?,
+  min_pressure: Pressure,
+  max_pressure: Pressure,
+  allowed_dip: Dip?,
   min_raw_span: RawSpan?,
-  min_pressure_span: SpanCell?,
+  min_pressure_span: PressureSpan?,
   tolerance: Tolerance?,
 }
   where min_raw < max_raw, "min_raw must be below max_raw",
-    min_pressure.value < max_pressure.value, "min_pressure must be below max_pressure",
+    min_pressure < max_pressure, "min_pressure must be below max_pressure",
     (min_raw_span else 0) <= max_raw - min_raw, "min_raw_span can't be wider than its range",
-    (min_pressure_span?.value else 0) <= max_pressure.value - min_pressure.value,
+    (min_pressure_span else 0) <= max_pressure - min_pressure,
     "min_pressure_span can't be wider than its range",
-    tolerance?.is_within(max_pressure.value - min_pressure.value) else true,
+    tolerance?.is_within(max_pressure - min_pressure) else true,
     "tolerance must be from 0 to 100% of its range's width"
 
 SensorRow is csv.Csv
 
-data RunRow { sensor: Name, raw: Counts, pressure: PressureCell }
+data RunRow { sensor: Name, raw: Counts, pressure: Pressure }
 RunRow is csv.Csv
 
 const cell_options = csv.RecordOptions {
@@ -238,19 +215,18 @@ spec fn is_tolerance(tolerance: Int?, declared: Tolerance?, width: Int) -> Bool 
 spec fn declares(row: SensorRow, sensor: Sensor) -> Bool {
   sensor.name == row.sensor
     and (sensor.min_raw, sensor.max_raw) == (row.min_raw, row.max_raw)
-    and (sensor.min_pressure, sensor.max_pressure)
-      == (row.min_pressure.value, row.max_pressure.value)
-    and sensor.allowed_dip == (row.allowed_dip?.value else 0)
+    and (sensor.min_pressure, sensor.max_pressure) == (row.min_pressure, row.max_pressure)
+    and sensor.allowed_dip == (row.allowed_dip else 0)
     and is_minimum_span(sensor.min_raw_span, row.min_raw_span, row.max_raw - row.min_raw)
     and is_minimum_span(
       sensor.min_pressure_span.units,
-      row.min_pressure_span?.value.units,
-      row.max_pressure.value.units - row.min_pressure.value.units,
+      row.min_pressure_span?.units,
+      row.max_pressure.units - row.min_pressure.units,
     )
     and is_tolerance(
       sensor.tolerance?.units,
       row.tolerance,
-      row.max_pressure.value.units - row.min_pressure.value.units,
+      row.max_pressure.units - row.min_pressure.units,
     )
 }
 
@@ -273,16 +249,16 @@ pub fn Rack.parse(sensors_csv: [u8]) -> Rack {
   var sensors = Map<Text, Sensor>()
   for_each_row<SensorRow>(text, (row, line) => {
     if sensors.has(row.sensor) { fail InvalidFile.declared_twice(row.sensor, line) }
-    width = row.max_pressure.value - row.min_pressure.value
+    width = row.max_pressure - row.min_pressure
     sensors[row.sensor] = Sensor {
       name: row.sensor,
       min_raw: row.min_raw,
       max_raw: row.max_raw,
-      min_pressure: row.min_pressure.value,
-      max_pressure: row.max_pressure.value,
-      allowed_dip: row.allowed_dip?.value else 0,
+      min_pressure: row.min_pressure,
+      max_pressure: row.max_pressure,
+      allowed_dip: row.allowed_dip else 0,
       min_raw_span: row.min_raw_span else (row.max_raw - row.min_raw).ceil_div(100),
-      min_pressure_span: row.min_pressure_span?.value else width.div(100, :ceiling),
+      min_pressure_span: row.min_pressure_span else width.div(100, :ceiling),
       tolerance: row.tolerance?.as_pressure(width),
     }
   })
@@ -302,9 +278,7 @@ spec fn rows_so_far() -> [RunRow] {
 }
 
 spec fn readings_in(rows: [RunRow], name: Str) -> [Point] {
-  rows
-    .filter(row => row.sensor == name)
-    .map(row => Point { raw: row.raw, pressure: row.pressure.value })
+  rows.filter(row => row.sensor == name).map(row => Point { raw: row.raw, pressure: row.pressure })
 }
 
 fn Rack.check_name(self, name: Str, line: Int) {
@@ -336,8 +310,7 @@ pub fn Rack.add_run(edit self, run_csv: [u8]) {
   var is_empty = true
   for_each_row<RunRow>(text, (row, line) => {
     if not @readings.has(row.sensor) { @check_name(row.sensor, line) }
-    @readings.get_or_insert(row.sensor, [])
-      .push(Point { raw: row.raw, pressure: row.pressure.value })
+    @readings.get_or_insert(row.sensor, []).push(Point { raw: row.raw, pressure: row.pressure })
     is_empty = false
   })
 

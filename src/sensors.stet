@@ -1,6 +1,9 @@
 // What the engineer says about a sensor, and what was recorded from it.
 part proofs/pressure_text
 
+import csv
+import format
+
 // These bounds are far beyond any instrument. They keep the difference of two values in range.
 pub type Counts = Int where -1_000_000_000_000 <= it <= 1_000_000_000_000
 pub type Millionths = Decimal(6)
@@ -10,6 +13,19 @@ pub type Dip = Pressure where it >= 0
 // A span may be as wide as a whole range, which can be more than any one value.
 pub type RawSpan = Int where it >= 0
 pub type PressureSpan = Millionths where it >= 0
+
+// By itself, csv refuses a positive exponent in a Decimal's cell, and instruments log those.
+pub Millionths is csv.Csv {
+  fn put_to(self, edit out: csv.Out, _: format.Levels) { out.put_text(@text()) }
+
+  fn get_from<I: format.Reader of csv.In>(edit input: I, _: format.Levels) -> Millionths? {
+    cell = try input.text_to_read()
+    input.read_or_unfit(Millionths.read(cell), if cell.is_empty() { no_number } else { bad_number })
+  }
+}
+
+const bad_number = "must be a number with at most 6 decimal places"
+const no_number = "is empty, but {bad_number}"
 
 // A reading from a reference run, or a breakpoint of a curve.
 pub data Point { raw: Counts, pressure: Pressure }
