@@ -1,6 +1,7 @@
 // Reads the sensors file and the run files, which are CSV.
 import csv
-import ./near_misses { looks_like_column, plain_form }
+import ./csv_files { for_each_row, is_one_line }
+import ./near_misses { plain_form }
 import ./sensors { Counts, Dip, Millionths, Point, Pressure, PressureSpan, RawSpan, Sensor }
 
 pub type Rack {
@@ -29,9 +30,7 @@ pub type InvalidFile =
   | no_sensors
   | no_readings
   | declared_twice(name: Text, line: Int)
-  | line_break_in_cell(line: Int)
   | mistyped_name(name: Text, declared: Text, line: Int)
-  | mistyped_heading(heading: Text, column: Text)
 
 pub InvalidFile is Shown {
   fn text(self) -> LogLine {
@@ -41,12 +40,8 @@ pub InvalidFile is Shown {
       :no_sensors => "it declares no sensors"
       :no_readings => "it has no readings"
       :declared_twice(name, line) => "line {line}: {name} is declared twice"
-      :line_break_in_cell(line) =>
-        "line {line}: a cell holds a line break, so look for a stray quote"
       :mistyped_name(name, declared, line) =>
         "line {line}: {name} isn't in the sensors file, but looks like {declared}"
-      :mistyped_heading(heading, column) =>
-        "the heading {heading} looks like {column}, which is missing"
     }
   }
 }
@@ -101,94 +96,10 @@ data SensorRow {
 
 SensorRow is csv.Csv
 
+const optional_columns: [Str] = ["allowed_dip", "min_raw_span", "min_pressure_span", "tolerance"]
+
 data RunRow { sensor: Name, raw: Counts, pressure: Pressure }
 RunRow is csv.Csv
-
-const cell_options = csv.RecordOptions {
-  allow_missing: ["allowed_dip", "min_raw_span", "min_pressure_span", "tolerance"],
-  trim_cells: true,
-}
-
-fn column_name(heading: Str) -> Text { heading.trim().lower_ascii() }
-
-spec fn is_one_line(row: [Text]) -> Bool {
-  every cell in row { not cell.has('\n') and not cell.has('\r') }
-}
-
-// CSV allows a line break in a cell, but then two ditto marks hide all the rows between them.
-fn next_row(edit reader: csv.Reader) -> Bool {
-  claim if succeeds and result { is_one_line(reader.row) }
-
-  if not reader.next() { return false }
-  if reader.row.any(cell => cell.has('\n') or cell.has('\r')) {
-    fail InvalidFile.line_break_in_cell(reader.line)
-  }
-
-  true
-}
-
-// Returns the first line, up to `last_line`, that ends inside a quoted cell.
-fn find_open_quote(text: Str, last_line: Int) -> Int? {
-  var number = 0
-  for line in text.split('\n') {
-    number += 1
-    if number > last_line { break }
-    if not line.has('"') { continue }
-    _ = csv.rows(line.cut('\r').0, ',') catch e {
-      if e.kind is :unclosed_quote { return number }
-    }
-  }
-
-  none
-}
-
-// The reader refuses a repeated heading unless it's empty, so this empties those of columns that
-// aren't used. It returns none if there are none, to save copying a large file.
-fn without_unused_repeats(text: Str, used: [Text]) -> Text? {
-  var header = csv.reader(text, ',')
-  if not next_row(edit header) { return none }
-
-  var seen = Set<Text>(), changes = List<csv.Change>()
-  for column, heading in header.row {
-    name = column_name(heading)
-    if heading.is_empty() or used.has(name) { continue }
-    if seen.has(name) { changes.push(:set(header.row_number, column, "")) }
-    seen.add(name)
-  }
-
-  if changes.is_empty() { return none }
-  csv.with_changes(text, csv.Writer.for_programs(','), changes) catch csv.MissingRow(_) {
-    panic("the header's row was just read")
-  }
-}
-
-// An unknown column is ignored, so a slip in an optional one's heading would turn its check off.
-fn check_headings(headings: [Text], used: [Text]) {
-  names = headings.map(heading => column_name(heading))
-  for column in used {
-    if names.has(column) or not cell_options.allow_missing.has(column) { continue }
-    for at, heading in headings {
-      if not used.has(names[at]) and looks_like_column(heading, column) {
-        fail InvalidFile.mistyped_heading(heading, column)
-      }
-    }
-  }
-}
-
-fn for_each_row<T: csv.Csv + Owned, E>(text: Str, handle: fn(take T, Int) fails E) {
-  {
-    used = csv.column_names<T>()
-    tidied = without_unused_repeats(text, used)
-    var reader = csv.named_reader(tidied else text, ',')
-    check_headings(reader.names, used)
-    reader.rename_columns(heading => column_name(heading))
-    while next_row(edit reader) { handle(reader.decode<T>(cell_options), reader.line) }
-  } catch csv.ParseError(problem) {
-    // A stray quote can also spoil its row, and then the reader's complaint points elsewhere.
-    line = find_open_quote(text, problem.line) else fail problem
-    fail InvalidFile.line_break_in_cell(line)
-  }
-}
 
 // Without a declared minimum, it's the least whole number that's a hundredth of the width or more.
 spec fn is_minimum_span(minimum: Int, declared: Int?, width: Int) -> Bool {
@@ -247,7 +158,7 @@ pub fn Rack.parse(sensors_csv: [u8]) -> Rack {
 
   text = sensors_csv.utf8() else fail InvalidFile.not_utf8
   var sensors = Map<Text, Sensor>()
-  for_each_row<SensorRow>(text, (row, line) => {
+  for_each_row<SensorRow>(text, optional_columns, (row, line) => {
     if sensors.has(row.sensor) { fail InvalidFile.declared_twice(row.sensor, line) }
     width = row.max_pressure - row.min_pressure
     sensors[row.sensor] = Sensor {
@@ -308,7 +219,7 @@ pub fn Rack.add_run(edit self, run_csv: [u8]) {
   if not run_csv.ends_with("\n") { fail InvalidFile.cut_off }
 
   var is_empty = true
-  for_each_row<RunRow>(text, (row, line) => {
+  for_each_row<RunRow>(text, optional_columns: [], handle: (row, line) => {
     if not @readings.has(row.sensor) { @check_name(row.sensor, line) }
     @readings.get_or_insert(row.sensor, []).push(Point { raw: row.raw, pressure: row.pressure })
     is_empty = false
