@@ -2,11 +2,15 @@
 import csv
 import ./near_misses { looks_like_column }
 
-pub type InvalidCsv = line_break_in_cell(line: Int) | mistyped_heading(heading: Text, column: Text)
+pub type InvalidCsv =
+  | not_utf8
+  | line_break_in_cell(line: Int)
+  | mistyped_heading(heading: Text, column: Text)
 
 pub InvalidCsv is Shown {
   fn text(self) -> LogLine {
     match self {
+      :not_utf8 => "it isn't UTF-8 text"
       :line_break_in_cell(line) =>
         "line {line}: a cell holds a line break, so look for a stray quote"
       :mistyped_heading(heading, column) =>

@@ -4,6 +4,8 @@ part proofs/pressure_text
 import csv
 import format
 
+pub type Name = Text where not it.is_empty(), "can't be blank"
+
 // These bounds are far beyond any instrument. They keep the difference of two values in range.
 pub type Counts = Int where -1_000_000_000_000 <= it <= 1_000_000_000_000
 pub type Millionths = Decimal(6)
