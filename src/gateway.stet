@@ -1,123 +1,23 @@
-// The instrument gateway's HTTP API, which README.md describes.
+// The instrument gateway's HTTP API, which README.md describes. Both of its requests are safe to
+// repeat. At worst, the gateway stores a spare copy of a table.
 import codec
 import json { Json }
 import multipart
-import rate_limit
 import sha256
-import tasks
-import time
 import unicode
 import web
 import ./curves { Curve }
+import ./pacing { HeldBack, PacedClient, RequestsPerSecond }
 import ./sensors { Counts, Pressure }
 import ./tables { spells_table, table_file }
 
-pub type Gateway { api: web.Client, spacing: Duration }
-
-pub type RequestsPerSecond = Int where 1 <= it <= 1000
+pub type Gateway { client: PacedClient }
 
 pub fn at(url: Url, rate: RequestsPerSecond) -> Gateway {
-  Gateway { api: web.Client { site: web.site(url) }, spacing: spacing_for(rate) }
+  Gateway { client: PacedClient(url, rate) }
 }
 
-pub locked port Turns = rate_limit.Limiter
-
-// Requests are spaced evenly, which also suits a gateway that allows no burst.
-pub fn limiter(rate: RequestsPerSecond) -> rate_limit.Limiter {
-  spacing = spacing_for(rate)
-  var turns = rate_limit.Limiter.new(rate_limit.WindowLimit { n: 1, per: spacing }, margin: 0s)
-
-  // Another run may only just have ended.
-  turns.pause(spacing)
-  turns
-}
-
-// The extra tenth allows for a gateway whose clock is coarse.
-fn spacing_for(rate: RequestsPerSecond) -> Duration { 1100ms / rate }
-
-const retry = web.Retry {
-  max_attempts: 3,
-  first_delay: 1s,
-  time_limit: 2m,
-  keep_last_response: true,
-}
-
-// The request wasn't sent, since the pause that the gateway asked for would outlast its time limit.
-type HeldBack {}
-
-// Both requests are safe to repeat. At worst, the gateway stores a spare copy of a table.
-fn Gateway.post(self, path: Url, body: web.Body) -> web.SendResult {
-  // Every try takes a turn of its own.
-  claim before web.Client.send(_, _, _) {
-    last rate_limit.wait_for_turn returned _
-      and web.Client.send.calls.size < rate_limit.wait_for_turn.calls.size
-  }
-
-  // Every try first looks for a Ctrl-C, which busy code wouldn't have noticed.
-  claim before web.Client.send(_, _, _) {
-    last reason_to_stop returned none and web.Client.send.calls.size < reason_to_stop.calls.size
-  }
-
-  // A response is always one that the gateway gave to one of the tries.
-  claim if succeeds and result is :response(response) {
-    any web.Client.send(_, _, _) returned :response(given) {
-      given.status == response.status
-        and given.body == response.body
-        and given.truncated == response.truncated
-    }
-  }
-
-  claim if fails { last web.with_retries returned :not_sent(_) }
-
-  // `truncate_body` keeps an error's status and Retry-After if its explanation breaks off.
-  call = web.Request { method: "POST", body, effect: :repeatable, truncate_body: true }
-  var is_held_back = false
-  sent = web.with_retries(call, retry, () => {
-    tried = @send_in_turn(path, call)
-
-    // A turn is refused as soon as it's known to be too late, and only a Retry-After can put it off
-    // for longer than the spacing. The time can also just run out, as while the program's
-    // suspended.
-    is_held_back = tried is :not_sent(:no_turn(:timed_out)) and tasks.deadline_left() > @spacing
-    tried
-  })
-
-  if is_held_back and sent is :not_sent(_) { fail HeldBack {} }
-  sent
-}
-
-fn Gateway.send_in_turn(self, path: Url, call: web.Request) -> web.SendResult {
-  // A turn that's already due takes no wait, so it wouldn't notice a signal.
-  if reason_to_stop() is some(reason) { return :not_sent(:no_turn(reason)) }
-  rate_limit.wait_for_turn(Turns) catch reason { return :not_sent(:no_turn(reason)) }
-
-  // With `:once`, the client doesn't send the request again by itself, out of turn.
-  sent = by_gateway_clock(@api.send(path, web.Request { ..call, effect: :once }))
-
-  // The gateway counts a request when it arrives, which a slow connection can make long after its
-  // turn. So the wait for the next turn starts from the answer.
-  Turns.pause(max(@spacing, web.retry_wait(sent)))
-
-  // Any other reply that breaks off is as good as lost, and so is worth another try.
-  if sent is :truncated(_, _) { :lost(:unusable_body) } else { sent }
-}
-
-// A date in Retry-After is measured from `received_at`. By this computer's clock, a gateway whose
-// own is wrong would seem to ask for a pause that it didn't.
-fn by_gateway_clock(take sent: web.SendResult) -> web.SendResult {
-  if edit sent is :response(response)
-      and time.parse_http(response.header("date") else "", response.received_at) is some(date) {
-    response.received_at = date
-  }
-
-  sent
-}
-
-// A signal is only noticed during a wait. A mere yield ends before the cancel has been passed on.
-fn reason_to_stop() -> tasks.CancelReason? {
-  _ = tasks.sleep(1ms)
-  tasks.cancel_reason()
-}
+// ## Uploads
 
 data Metadata {
   sensor: Text,
@@ -202,7 +102,7 @@ pub fn Gateway.upload(self, curve: Curve) -> StoredTable {
 
   claim if succeeds { result.sensor == curve.sensor.name }
   claim if succeeds {
-    last Gateway.post returned :response(response)
+    last PacedClient.post returned :response(response)
       and response.status is 200 | 201
       and read_receipt(response) is some(receipt)
       and receipt.table_id == result.id
@@ -211,9 +111,9 @@ pub fn Gateway.upload(self, curve: Curve) -> StoredTable {
   }
 
   // A matching receipt is never turned down.
-  claim Gateway.post.calls.size == 1
+  claim PacedClient.post.calls.size == 1
   claim if fails {
-    not (last Gateway.post returned :response(response)
+    not (last PacedClient.post returned :response(response)
       and response.status is 200 | 201
       and read_receipt(response) is some(receipt)
       and receipt.sensor == curve.sensor.name
@@ -223,7 +123,7 @@ pub fn Gateway.upload(self, curve: Curve) -> StoredTable {
   file = table_file(curve)
   file_checksum = checksum(file)
   form = upload_form(curve, file, file_checksum)
-  sent = @post("/tables", :bytes(form.content_type, form.body)) catch HeldBack(_) {
+  sent = @client.post("/tables", :bytes(form.content_type, form.body)) catch HeldBack(_) {
     fail UploadFailure.held_back
   }
 
@@ -237,6 +137,8 @@ pub fn Gateway.upload(self, curve: Curve) -> StoredTable {
 
   StoredTable { sensor: receipt.sensor, id: receipt.table_id }
 }
+
+// ## Activations
 
 data Activation { sensor: Text, table_id: Text }
 Activation is Json
@@ -290,17 +192,20 @@ pub fn Gateway.activate(self, stored: StoredTable) {
 
   // The sensor is only said to be unchanged if the answer shows that.
   claim if fails ActivationFailure.not_done(_) {
-    last Gateway.post returned sent and sent.shows_not_done()
+    last PacedClient.post returned sent and sent.shows_not_done()
   }
 
-  claim if fails ActivationFailure.held_back { Gateway.post failed _ }
+  claim if fails ActivationFailure.held_back { PacedClient.post failed _ }
 
-  claim Gateway.post.calls.size == 1
+  claim PacedClient.post.calls.size == 1
   claim succeeds
-    == (last Gateway.post returned :response(response) and is_confirmation(response, stored))
+    == (last PacedClient.post returned :response(response) and is_confirmation(response, stored))
 
   body = json.encode(Activation { sensor: stored.sensor, table_id: stored.id })
-  sent = @post("/activations", :json(body)) catch HeldBack(_) { fail ActivationFailure.held_back }
+  sent = @client.post("/activations", :json(body)) catch HeldBack(_) {
+    fail ActivationFailure.held_back
+  }
+
   if sent is :response(response) and response.status is 200 | 201 | 204 {
     if body_confirms(response, stored) { return }
     fail ActivationFailure.unknown(sent)

@@ -4,38 +4,34 @@ import fake_net
 import test_peers { Step, response_steps, with_peers }
 import ./curves
 import ./helpers { gauge, points }
+import ./pacing { Turns, limiter }
 
 with fake_net, Http = client.new_pool(quiet: true), Turns = limiter(rate: 2)
 
 const expected_file = "raw,pressure\n100,-0.5\n500,5\n900,10.000001\n"
 const expected_checksum = "565455dfac2d3a34c63a8605bdbc2cbb9ce9e8b3dc2fca9b4401d2a6b7487738"
 
-fn sample_curve() -> Curve {
+pub fn sample_curve() -> Curve {
   curves.fit(gauge(pressures: (-1, 11)), points([(100, -0.5), (500, 5), (900, 10.000001)]))
 }
 
-fn sample_table() -> StoredTable { StoredTable { sensor: "PT-1", id: "t1" } }
+pub fn sample_table() -> StoredTable { StoredTable { sensor: "PT-1", id: "t1" } }
 
-fn receipt(sensor: Str = "PT-1", sum: Str = expected_checksum, table_id: Str = "t1") -> Text {
+pub fn receipt(sensor: Str = "PT-1", sum: Str = expected_checksum, table_id: Str = "t1") -> Text {
   json.object().put("table_id", table_id).put("sensor", sensor).put("sha256", sum).finish()
 }
 
-fn reply(status: Int, body: Str = "") -> List<Step> { response_steps(20, status, body) }
-fn drop_connection() -> List<Step> { [Step { action: :reset }] }
-fn stay_silent() -> List<Step> { [] }
-
-// Responds and keeps the connection open.
-fn reply_with_header(status: Int, header: Str) -> List<Step> {
-  [test_peers.send(20, "HTTP/1.1 {status} X\r\n{header}\r\ncontent-length: 0\r\n\r\n")]
-}
+pub fn reply(status: Int, body: Str = "") -> List<Step> { response_steps(20, status, body) }
+pub fn drop_connection() -> List<Step> { [Step { action: :reset }] }
+pub fn stay_silent() -> List<Step> { [] }
 
 // Sends the start of a reply, and then ends the connection.
-fn break_off(start: Str) -> List<Step> { [test_peers.send(20, start), Step { action: :close }] }
+pub fn break_off(start: Str) -> List<Step> { [test_peers.send(20, start), Step { action: :close }] }
 
-data Heard { at_ms: Int, message: Text }
+pub data Heard { at_ms: Int, message: Text }
 
 // Answers each request with the next script, and with the last one once they've run out.
-fn against(
+pub fn against(
   scripts: [List<Step>],
   program: concurrent fn(Gateway),
   dials: List<fake_net.ConnectOutcome> = [],
@@ -170,24 +166,6 @@ test "an activation without a clear answer may have been done" {
   )
 }
 
-test "an upload is tried again after a passing fault, three times in all" {
-  fault = each(drop_connection(), stay_silent(), reply(429), reply(503))
-  heard = against([fault, fault, reply(201, receipt()), fault], gateway => {
-    expect gateway.upload(sample_curve()) == sample_table()
-    expect gateway.upload(sample_curve()) fails :not_confirmed(_)
-  })
-
-  expect heard.size == 6
-}
-
-test "an upload that's refused isn't tried again" {
-  heard = against([reply(422)], gateway => {
-    expect gateway.upload(sample_curve()) fails :not_confirmed(_)
-  })
-
-  expect heard.size == 1
-}
-
 test "a refusal doesn't settle an earlier try that was lost" {
   lost =
     each(drop_connection(), reply(504), break_off("HTTP/1.1 200 X\r\ncontent-length: 2\r\n\r\n"))
@@ -197,101 +175,9 @@ test "a refusal doesn't settle an earlier try that was lost" {
   })
 }
 
-test "a gateway that asks for a wait gets it" {
-  heard = against([reply_with_header(429, "retry-after: 7"), reply(200)], gateway => {
-    expect gateway.activate(sample_table()) succeeds
-  })
-
-  expect heard.size == 2 and heard[1].at_ms - heard[0].at_ms >= 7000
-}
-
-test "a gateway whose clock is wrong gets the wait that it asked for" {
-  year = each(1970, 2020, 2099)
-  wait = each("Thu, 01 Jan {year} 09:00:07 GMT", "7")
-  headers = "date: Thu, 01 Jan {year} 09:00:00 GMT\r\nretry-after: {wait}"
-  heard = against([reply_with_header(429, headers), reply(200)], gateway => {
-    expect gateway.activate(sample_table()) succeeds
-  })
-
-  expect heard.size == 2 and 7000 <= heard[1].at_ms - heard[0].at_ms < 8000
-}
-
-test "a gateway that asks for a wait gets it, even if its explanation breaks off" {
-  busy = break_off("HTTP/1.1 429 X\r\nretry-after: 7\r\ncontent-length: 9\r\n\r\nslow")
-  heard = against([busy, reply(201, receipt())], gateway => {
-    expect gateway.upload(sample_curve()) == sample_table()
-  })
-
-  expect heard.size == 2 and heard[1].at_ms - heard[0].at_ms >= 7000
-}
-
-test "an upload whose receipt breaks off is tried again" {
-  half_receipt = break_off("HTTP/1.1 201 X\r\ncontent-length: 99\r\n\r\n\{\"table_id\"")
-  _ = against([half_receipt, reply(201, receipt())], gateway => {
-    expect gateway.upload(sample_curve()) == sample_table()
-  })
-}
-
-test "wherever a reply is cut, the request is tried again, after any wait that was asked for" {
-  status = each(200, 409, 429, 503)
-  ending = each([Step { action: :close }], [Step { after_ms: 20, action: :reset }], stay_silent())
-  asks_for_wait = status is 429 | 503
-  head = "HTTP/1.1 {status} X\r\n{if asks_for_wait { "retry-after: 30\r\n" } else { "" }}"
-    + "content-length: 2\r\n\r\n"
-  size = each(0..head.size + 2)
-
-  // A refusal is an answer once its headers have come, even without its explanation.
-  is_refused = status == 409 and size >= head.size
-  is_upload = each(true, false)
-  message = head + "ok"
-  cut_reply = [test_peers.send(20, message[..size])] + ending
-  heard = against([cut_reply, reply(201, receipt())], gateway => {
-    if is_upload {
-      stored: StoredTable? = gateway.upload(sample_curve()) catch _ { none }
-      expect stored == if is_refused { none } else { sample_table() }
-    } else if is_refused {
-      expect gateway.activate(sample_table()) fails :not_done(_)
-    } else {
-      expect gateway.activate(sample_table()) succeeds
-    }
-  })
-
-  expect heard.size == if is_refused { 1 } else { 2 }
-  if asks_for_wait and size >= head.size { expect heard[1].at_ms - heard[0].at_ms >= 30_000 }
-}
-
 test "an activation whose replies are all cut may have been done" {
   message = "HTTP/1.1 200 X\r\ncontent-length: 2\r\n\r\nok"
   _ = against([break_off(message[..each(0..message.size)])], gateway => {
     expect gateway.activate(sample_table()) fails :unknown(_)
   })
-}
-
-test "a gateway that asks for hours doesn't hold up the run" {
-  heard = against([reply_with_header(429, "retry-after: 7200")], gateway => {
-    expect gateway.activate(sample_table()) fails :not_done(_)
-    expect gateway.upload(sample_curve()) fails :held_back
-    expect gateway.activate(sample_table()) fails :held_back
-  })
-
-  expect heard.size == 1
-}
-
-test "a try that follows a dropped connection waits its turn too" {
-  kept_open = reply_with_header(200, "connection: keep-alive")
-  heard = against([kept_open, [Step { action: each(:reset, :close) }], kept_open], gateway => {
-    for _ in 0..3 { expect gateway.activate(sample_table()) succeeds }
-  })
-
-  expect heard.size == 4
-  for i in 1..heard.size { expect heard[i].at_ms - heard[i - 1].at_ms > 500 }
-}
-
-test "a request that's slow to connect doesn't crowd the next one" {
-  heard = against([reply(200)], dials: [:delay(900), :delay(0)], program: gateway => {
-    for _ in 0..3 { expect gateway.activate(sample_table()) succeeds }
-  })
-
-  expect heard.size == 3
-  for i in 1..heard.size { expect heard[i].at_ms - heard[i - 1].at_ms > 500 }
 }

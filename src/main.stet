@@ -8,6 +8,7 @@ import tasks
 import ./curves
 import ./distances { largest_error }
 import ./gateway { Gateway }
+import ./pacing
 import ./pooling
 import ./rack { Rack }
 import ./report { FitSummary, Outcome, Status }
@@ -22,7 +23,7 @@ claim before Gateway.activate(_, stored) { last Gateway.upload returned stored }
 claim never uses network except [Gateway.upload, Gateway.activate]
 
 // No request can skip its turn.
-claim never uses network except [Gateway.post]
+claim never uses network except [pacing.PacedClient.post]
 
 // A dry run sends nothing.
 claim before Gateway.upload(_, _) {
@@ -49,10 +50,10 @@ data Options {
   // min_raw_span, min_pressure_span, tolerance. A sensor is rejected if its table misses a reading
   // by more than its tolerance, which is a pressure (0.05) or a percentage of its range (0.25%)
   sensors_file: cli.File,
-  run_files: RunFiles,                  // CSV: sensor, raw, pressure
-  gateway_url: cli.Setting?,            // the gateway's address
-  rate: gateway.RequestsPerSecond = 2,  // the most requests to send in a second
-  max_breakpoints: MaxBreakpoints?,     // thin each table to at most this many breakpoints
+  run_files: RunFiles,                 // CSV: sensor, raw, pressure
+  gateway_url: cli.Setting?,           // the gateway's address
+  rate: pacing.RequestsPerSecond = 2,  // the most requests to send in a second
+  max_breakpoints: MaxBreakpoints?,    // thin each table to at most this many breakpoints
   // carry each table on to min_raw and max_raw, along the line through its first and last
   // breakpoints, or as far as that stays in the pressure range. The added rows are estimates, and
   // two of --max-breakpoints are set aside for them
@@ -285,7 +286,7 @@ fn main() -> u8 {
   }
 
   // The pool is quiet because the report already says why a request failed.
-  with gateway.Turns = gateway.limiter(options.rate), Http = client.new_pool(quiet: true) {
+  with pacing.Turns = pacing.limiter(options.rate), Http = client.new_pool(quiet: true) {
     // Ctrl-C stops the requests, but the report is still finished.
     (exit_code, received) = sockets.until_signal(
       [:int, :term, :hup],
