@@ -7,7 +7,7 @@ import sha256
 import unicode
 import web
 import ./curves { Curve }
-import ./pacing { HeldBack, PacedClient, RequestsPerSecond }
+import ./pacing { Answer, PacedClient, RequestsPerSecond }
 import ./sensors { Counts, Pressure }
 import ./tables { spells_table, table_file }
 
@@ -38,7 +38,7 @@ type TableId = Text where not it.is_empty()
 // A table that the gateway has confirmed. Only `upload` makes one.
 pub type StoredTable { pub readonly sensor: Text, pub readonly id: Text }
 
-pub type UploadFailure = held_back | not_confirmed(web.SendResult) | no_receipt | wrong_receipt
+pub type UploadFailure = not_confirmed(Answer) | no_receipt | wrong_receipt
 
 fn checksum(file: Str) -> Text { codec.hex(sha256.sha256(file)) }
 
@@ -75,6 +75,13 @@ fn read_receipt(response: web.Response) -> Receipt? {
   json.try_decode<Receipt>(try response.body.utf8())
 }
 
+spec fn is_receipt_for(response: web.Response, curve: Curve) -> Bool {
+  response.status is 200 | 201
+    and read_receipt(response) is some(receipt)
+    and receipt.sensor == curve.sensor.name
+    and receipt.sha256.lower_ascii() == checksum(table_file(curve))
+}
+
 // Stores a table on the gateway, without switching the sensor to it. A status alone confirms
 // nothing, since it may be a proxy's, so the receipt has to name this sensor and this file.
 pub fn Gateway.upload(self, curve: Curve) -> StoredTable {
@@ -100,35 +107,24 @@ pub fn Gateway.upload(self, curve: Curve) -> StoredTable {
       and body == form.body
   }
 
-  claim if succeeds { result.sensor == curve.sensor.name }
-  claim if succeeds {
-    last PacedClient.post returned :response(response)
-      and response.status is 200 | 201
-      and read_receipt(response) is some(receipt)
-      and receipt.table_id == result.id
-      and receipt.sensor == curve.sensor.name
-      and receipt.sha256.lower_ascii() == checksum(table_file(curve))
-  }
-
-  // A matching receipt is never turned down.
+  // A matching receipt confirms the upload, and nothing else does.
   claim PacedClient.post.calls.size == 1
-  claim if fails {
-    not (last PacedClient.post returned :response(response)
-      and response.status is 200 | 201
-      and read_receipt(response) is some(receipt)
-      and receipt.sensor == curve.sensor.name
-      and receipt.sha256.lower_ascii() == checksum(table_file(curve)))
+  claim succeeds
+    == (last PacedClient.post returned :tried(:response(response))
+      and is_receipt_for(response, curve))
+
+  claim if succeeds {
+    result.sensor == curve.sensor.name
+      and last PacedClient.post returned :tried(:response(response))
+      and read_receipt(response)?.table_id == result.id
   }
 
   file = table_file(curve)
   file_checksum = checksum(file)
   form = upload_form(curve, file, file_checksum)
-  sent = @client.post("/tables", :bytes(form.content_type, form.body)) catch HeldBack(_) {
-    fail UploadFailure.held_back
-  }
-
-  :response(response) = sent else fail UploadFailure.not_confirmed(sent)
-  if response.status is not 200 | 201 { fail UploadFailure.not_confirmed(sent) }
+  answer = @client.post("/tables", :bytes(form.content_type, form.body))
+  :tried(:response(response)) = answer else fail UploadFailure.not_confirmed(answer)
+  if response.status is not 200 | 201 { fail UploadFailure.not_confirmed(answer) }
 
   receipt = read_receipt(response) else fail UploadFailure.no_receipt
   if receipt.sensor != curve.sensor.name or receipt.sha256.lower_ascii() != file_checksum {
@@ -144,7 +140,7 @@ data Activation { sensor: Text, table_id: Text }
 Activation is Json
 
 // After `unknown`, the sensor may be using either its old table or the new one.
-pub type ActivationFailure = held_back | not_done(web.SendResult) | unknown(web.SendResult)
+pub type ActivationFailure = not_done(Answer) | unknown(Answer)
 
 spec fn is_missing_or(object: [u8], name: Str, sent: Str) -> Bool {
   not json.has(object, name) or json.text_of(object, name) is some(given) and given == sent
@@ -192,25 +188,23 @@ pub fn Gateway.activate(self, stored: StoredTable) {
 
   // The sensor is only said to be unchanged if the answer shows that.
   claim if fails ActivationFailure.not_done(_) {
-    last PacedClient.post returned sent and sent.shows_not_done()
+    last PacedClient.post returned answer
+      and (answer is :missed_turn(_) or answer is :tried(sent) and sent.shows_not_done())
   }
-
-  claim if fails ActivationFailure.held_back { PacedClient.post failed _ }
 
   claim PacedClient.post.calls.size == 1
   claim succeeds
-    == (last PacedClient.post returned :response(response) and is_confirmation(response, stored))
+    == (last PacedClient.post returned :tried(:response(response))
+      and is_confirmation(response, stored))
 
   body = json.encode(Activation { sensor: stored.sensor, table_id: stored.id })
-  sent = @client.post("/activations", :json(body)) catch HeldBack(_) {
-    fail ActivationFailure.held_back
-  }
-
+  answer = @client.post("/activations", :json(body))
+  :tried(sent) = answer else fail ActivationFailure.not_done(answer)
   if sent is :response(response) and response.status is 200 | 201 | 204 {
     if body_confirms(response, stored) { return }
-    fail ActivationFailure.unknown(sent)
+    fail ActivationFailure.unknown(answer)
   }
 
-  if sent.shows_not_done() { fail ActivationFailure.not_done(sent) }
-  fail ActivationFailure.unknown(sent)
+  if sent.shows_not_done() { fail ActivationFailure.not_done(answer) }
+  fail ActivationFailure.unknown(answer)
 }

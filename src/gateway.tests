@@ -75,13 +75,13 @@ test "an upload is a form with the table file and its metadata" {
 test "only a 200 or a 201 confirms an upload, even with a good receipt" {
   status = each(202, 302, 400, 409, 500, 503)
   _ = against([reply(status, receipt())], gateway => {
-    expect gateway.upload(sample_curve()) fails :not_confirmed(_)
+    expect gateway.upload(sample_curve()) fails :not_confirmed(:tried(_))
   })
 }
 
 test "an upload that's dropped or never answered isn't confirmed" {
   _ = against([each(drop_connection(), stay_silent())], gateway => {
-    expect gateway.upload(sample_curve()) fails :not_confirmed(_)
+    expect gateway.upload(sample_curve()) fails :not_confirmed(:tried(_))
   })
 }
 
@@ -155,7 +155,7 @@ test "after a body that doesn't confirm it, an activation may have been done, an
 
 test "an activation that's refused wasn't done" {
   _ = against([reply(each(400, 404, 409, 429))], gateway => {
-    expect gateway.activate(sample_table()) fails :not_done(_)
+    expect gateway.activate(sample_table()) fails :not_done(:tried(_))
   })
 }
 

@@ -171,7 +171,6 @@ fn calibrate(
   claim (result is :accepted(_)) == (destination is none and curves.fit returned _)
   claim (result is :upload_failed(_)) == Gateway.upload failed _
   claim if result is :activation_failed(:not_done(_), _) { Gateway.activate failed :not_done(_) }
-  claim if result is :activation_failed(:held_back, _) { Gateway.activate failed :held_back }
   claim Gateway.activate.calls.size <= 1
   claim if result is :updated(_, table_id) | :activation_failed(_, table_id) {
     last Gateway.upload returned stored and stored.id == table_id

@@ -27,18 +27,22 @@ pub fn limiter(rate: RequestsPerSecond) -> rate_limit.Limiter {
 // The extra tenth allows for a gateway whose clock is coarse.
 fn spacing_for(rate: RequestsPerSecond) -> Duration { 1100ms / rate }
 
-const retry = web.Retry {
-  max_attempts: 3,
-  first_delay: 1s,
-  time_limit: 2m,
-  keep_last_response: true,
+// This is for all of a request's tries, and the waits before them.
+const time_limit = 2m
+
+pub table MissedTurn | reason: Str {
+  held_back          | "the gateway asked for too long a pause"
+  out_of_time        | "it couldn't get its turn within two minutes"
+  interrupted        | "the run was interrupted"
 }
 
-// The request wasn't sent, since the pause that the gateway asked for would outlast its time limit.
-pub type HeldBack {}
+// What came of a request. If it missed its turn, the gateway hasn't carried it out.
+pub type Answer = missed_turn(MissedTurn) | tried(web.SendResult)
+
+const retry = web.Retry { max_attempts: 3, first_delay: 1s, time_limit, keep_last_response: true }
 
 // The request has to be safe to repeat.
-pub fn PacedClient.post(self, path: Url, body: web.Body) -> web.SendResult {
+pub fn PacedClient.post(self, path: Url, body: web.Body) -> Answer {
   // Every try takes a turn of its own.
   claim before web.Client.send(_, _, _) {
     last rate_limit.wait_for_turn returned _
@@ -51,7 +55,7 @@ pub fn PacedClient.post(self, path: Url, body: web.Body) -> web.SendResult {
   }
 
   // A response is always one that the gateway gave to one of the tries.
-  claim if succeeds and result is :response(response) {
+  claim if result is :tried(:response(response)) {
     any web.Client.send(_, _, _) returned :response(given) {
       given.status == response.status
         and given.body == response.body
@@ -59,23 +63,22 @@ pub fn PacedClient.post(self, path: Url, body: web.Body) -> web.SendResult {
     }
   }
 
-  claim if fails { last web.with_retries returned :not_sent(_) }
+  claim if result is :missed_turn(_) { last web.with_retries returned :not_sent(_) }
 
   // `truncate_body` keeps an error's status and Retry-After if its explanation breaks off.
   call = web.Request { method: "POST", body, effect: :repeatable, truncate_body: true }
-  var is_held_back = false
-  sent = web.with_retries(call, retry, () => {
-    tried = @send_in_turn(path, call)
+  deadline = Clock.monotonic() + time_limit
+  match take web.with_retries(call, retry, () => @send_in_turn(path, call)) {
+    :not_sent(:no_turn(reason)) => :missed_turn(@explain(reason, deadline - Clock.monotonic()))
+    sent => :tried(sent)
+  }
+}
 
-    // A turn is refused as soon as it's known to be too late, and only a Retry-After can put it off
-    // for longer than the spacing. The time can also just run out, as while the program's
-    // suspended.
-    is_held_back = tried is :not_sent(:no_turn(:timed_out)) and tasks.deadline_left() > @spacing
-    tried
-  })
-
-  if is_held_back and sent is :not_sent(_) { fail HeldBack {} }
-  sent
+// A turn is refused as soon as it's known to be too late, and only a Retry-After can put it off for
+// longer than the spacing. The time can also just run out, as while the program's suspended.
+fn PacedClient.explain(self, reason: tasks.CancelReason, time_left: Duration) -> MissedTurn {
+  if reason is not :timed_out { return :interrupted }
+  if time_left > @spacing { :held_back } else { :out_of_time }
 }
 
 fn PacedClient.send_in_turn(self, path: Url, call: web.Request) -> web.SendResult {

@@ -20,7 +20,7 @@ test "an upload is tried again after a passing fault, three times in all" {
   fault = each(drop_connection(), stay_silent(), reply(429), reply(503))
   heard = against([fault, fault, reply(201, receipt()), fault], gateway => {
     expect gateway.upload(sample_curve()) == sample_table()
-    expect gateway.upload(sample_curve()) fails :not_confirmed(_)
+    expect gateway.upload(sample_curve()) fails :not_confirmed(:tried(_))
   })
 
   expect heard.size == 6
@@ -28,7 +28,7 @@ test "an upload is tried again after a passing fault, three times in all" {
 
 test "an upload that's refused isn't tried again" {
   heard = against([reply(422)], gateway => {
-    expect gateway.upload(sample_curve()) fails :not_confirmed(_)
+    expect gateway.upload(sample_curve()) fails :not_confirmed(:tried(_))
   })
 
   expect heard.size == 1
@@ -59,7 +59,7 @@ test "wherever a reply is cut, the request is tried again, after any wait that w
       stored: StoredTable? = gateway.upload(sample_curve()) catch _ { none }
       expect stored == if is_refused { none } else { sample_table() }
     } else if is_refused {
-      expect gateway.activate(sample_table()) fails :not_done(_)
+      expect gateway.activate(sample_table()) fails :not_done(:tried(_))
     } else {
       expect gateway.activate(sample_table()) succeeds
     }
@@ -101,9 +101,9 @@ test "a gateway that asks for a wait gets it, even if its explanation breaks off
 
 test "a gateway that asks for hours doesn't hold up the run" {
   heard = against([reply_with_header(429, "retry-after: 7200")], gateway => {
-    expect gateway.activate(sample_table()) fails :not_done(_)
-    expect gateway.upload(sample_curve()) fails :held_back
-    expect gateway.activate(sample_table()) fails :held_back
+    expect gateway.activate(sample_table()) fails :not_done(:tried(_))
+    expect gateway.upload(sample_curve()) fails :not_confirmed(:missed_turn(:held_back))
+    expect gateway.activate(sample_table()) fails :not_done(:missed_turn(:held_back))
   })
 
   expect heard.size == 1

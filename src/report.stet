@@ -3,6 +3,7 @@ import printf
 import web
 import ./curves { Miss, Rejection }
 import ./gateway { ActivationFailure, UploadFailure }
+import ./pacing { Answer }
 import ./sensors { Millionths, Point, format_pressure }
 import ./tables
 
@@ -32,7 +33,6 @@ pub table status_of(outcome: Outcome) -> Status {
 }
 
 const max_quoted_bytes = 200
-const long_pause = "not sent, as the gateway asked for too long a pause"
 
 pub spec fn is_entry_for(text: [u8], name: Str, outcome: Outcome, shows_tables: Bool) -> Bool {
   any width: Int { text == entry(name, width, outcome, shows_tables) }
@@ -106,12 +106,10 @@ fn details(outcome: Outcome) -> Text {
     :interrupted => "unchanged, as the run was interrupted"
     :upload_failed(failure) =>
       "unchanged, as the upload wasn't confirmed: {describe_upload(failure)}"
-    :activation_failed(:held_back, table_id) =>
-      "unchanged, as table {table_id} wasn't activated: {long_pause}"
-    :activation_failed(:not_done(sent), table_id) =>
-      "unchanged, as table {table_id} wasn't activated: {describe_answer(sent)}"
-    :activation_failed(:unknown(sent), table_id) =>
-      "check the gateway, as table {table_id} may or may not be active: {describe_answer(sent)}"
+    :activation_failed(:not_done(answer), table_id) =>
+      "unchanged, as table {table_id} wasn't activated: {describe_answer(answer)}"
+    :activation_failed(:unknown(answer), table_id) =>
+      "check the gateway, as table {table_id} may or may not be active: {describe_answer(answer)}"
   }
 }
 
@@ -136,20 +134,17 @@ fn describe_reading(reading: Point) -> Text {
 
 fn describe_upload(failure: UploadFailure) -> Text {
   match failure {
-    :held_back => long_pause
-    :not_confirmed(sent) => describe_answer(sent)
+    :not_confirmed(answer) => describe_answer(answer)
     :no_receipt => "the gateway's reply isn't a receipt"
     :wrong_receipt => "the gateway's receipt is for another sensor or file"
   }
 }
 
-fn describe_answer(sent: web.SendResult) -> Text {
-  match sent {
-    :response(response) => describe_response(response)
-    // For these, the library's words are about a setting of its own.
-    :not_sent(:no_turn(:timed_out)) => "not sent, as it couldn't get its turn within two minutes"
-    :not_sent(:no_turn(_)) => "not sent, as the run was interrupted"
-    else => sent.describe()
+fn describe_answer(answer: Answer) -> Text {
+  match answer {
+    :missed_turn(missed) => "not sent, as {missed.reason}"
+    :tried(:response(response)) => describe_response(response)
+    :tried(sent) => sent.describe()
   }
 }
 

@@ -10,8 +10,9 @@ test "a reply without the right receipt is explained" {
 
 test "a request that the gateway's Retry-After held back is explained" {
   reason = "not sent, as the gateway asked for too long a pause"
-  expect line("A", 1, :upload_failed(:held_back)).ends_with(": {reason}")
-  expect line("A", 1, :activation_failed(:held_back, "t1"))
+  expect line("A", 1, :upload_failed(:not_confirmed(:missed_turn(:held_back))))
+    .ends_with(": {reason}")
+  expect line("A", 1, :activation_failed(:not_done(:missed_turn(:held_back)), "t1"))
     == "A  failed    unchanged, as table t1 wasn't activated: {reason}"
 }
 
