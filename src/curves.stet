@@ -1,9 +1,8 @@
 // Decides whether a sensor's readings give a curve that may be uploaded.
 import ./distances { distance, largest_error, worst_reading }
-import ./extending { extended }
 import ./pooling
 import ./sensors { Dip, Millionths, Point, PressureSpan, RawSpan, Sensor }
-import ./thinning { MaxBreakpoints, thinned }
+import ./shapes { Shape }
 
 // An accepted fit. Only `fit` makes one, and nothing else can be uploaded.
 pub type Curve {
@@ -119,49 +118,19 @@ fn find_reversal(readings: [Point], allowed_dip: Dip) -> (Point, Point)? {
   none
 }
 
-// Extending sets two rows aside, and a fit needs two of its own.
-pub fn leaves_room(limit: MaxBreakpoints?, extends: Bool) -> Bool {
-  if extends and limit is some(most) { most >= 4 } else { true }
-}
-
-// Returns how many of a fit's own breakpoints its table may keep.
-fn room_for_fit(limit: MaxBreakpoints?, extends: Bool) -> MaxBreakpoints? {
-  proved require leaves_room(limit, extends)
-  claim if extends and limit is some(most) {
-    result is some(room) and room + 2 == most
-  } else {
-    result == limit
-  }
-
-  if extends and limit is some(most) { most - 2 } else { limit }
-}
-
-fn rows_for(breakpoints: [Point], sensor: Sensor, extends: Bool) -> List<Point> {
-  proved require extending.can_extend(breakpoints, sensor)
-  claim if extends { result == extended(breakpoints, sensor) } else { result == breakpoints }
-
-  if extends { extended(breakpoints, sensor) } else { breakpoints }
-}
-
-pub fn fit(
-  sensor: Sensor,
-  readings: [Point],
-  limit: MaxBreakpoints? = none,
-  extends: Bool = false,
-) -> Curve {
-  proved require leaves_room(limit, extends)
+pub fn fit(sensor: Sensor, readings: [Point], shape: Shape = Shape {}) -> Curve {
   claim if succeeds { result.sensor == sensor }
   claim if succeeds {
-    own = thinned(pooling.breakpoints(readings), readings, room_for_fit(limit, extends))
-    result.breakpoints == rows_for(own, sensor, extends)
+    kept = shape.kept(pooling.breakpoints(readings), readings)
+    result.breakpoints == shape.rows(kept, sensor)
       and result.fitted_count == pooling.breakpoints(readings).size
-      and result.added_count == result.breakpoints.size - own.size
+      and result.added_count == result.breakpoints.size - kept.size
   }
 
   // Added rows can't make up for a narrow span.
   claim if succeeds { spans_enough(pooling.breakpoints(readings), sensor) }
 
-  claim if succeeds and limit is some(most) { result.breakpoints.size <= most }
+  claim if succeeds and shape.max_breakpoints is some(most) { result.breakpoints.size <= most }
   claim if succeeds { meets_tolerance(result.breakpoints, readings, sensor) }
   claim if succeeds { never_reverses(readings, sensor.allowed_dip) }
   claim if succeeds {
@@ -169,8 +138,8 @@ pub fn fit(
   }
 
   claim if is_sound(readings, sensor) {
-    own = thinned(pooling.breakpoints(readings), readings, room_for_fit(limit, extends))
-    succeeds == meets_tolerance(rows_for(own, sensor, extends), readings, sensor)
+    kept = shape.kept(pooling.breakpoints(readings), readings)
+    succeeds == meets_tolerance(shape.rows(kept, sensor), readings, sensor)
   }
 
   // A sensor that's stuck at one pressure never gets a table.
@@ -230,20 +199,20 @@ pub fn fit(
 
   // The tolerance comes last, and its reason is true of the table that would have been uploaded.
   claim if fails Rejection.out_of_tolerance(miss) {
-    whole = pooling.breakpoints(readings)
-    refused = rows_for(thinned(whole, readings, room_for_fit(limit, extends)), sensor, extends)
+    fitted = pooling.breakpoints(readings)
+    rows = shape.rows(shape.kept(fitted, readings), sensor)
     (every reading in readings { is_in_range(reading, sensor) })
       and never_reverses(readings, sensor.allowed_dip)
-      and whole.size >= 2
-      and spans_enough(whole, sensor)
+      and fitted.size >= 2
+      and spans_enough(fitted, sensor)
       and readings.has(miss.reading)
-      and (every reading in readings { distances.is_no_worse(reading, miss.reading, refused) })
-      and miss.error == distance(miss.reading, refused)
+      and (every reading in readings { distances.is_no_worse(reading, miss.reading, rows) })
+      and miss.error == distance(miss.reading, rows)
       and sensor.tolerance == miss.tolerance
       and miss.error > miss.tolerance
       and miss.enough_breakpoints
-        == if meets_tolerance(rows_for(whole, sensor, extends), readings, sensor) {
-          whole.size
+        == if meets_tolerance(shape.rows(fitted, sensor), readings, sensor) {
+          fitted.size
         } else {
           none
         }
@@ -258,10 +227,10 @@ pub fn fit(
     fail Rejection.doubles_back(from, to)
   }
 
-  breakpoints = pooling.breakpoints(readings)
-  if breakpoints.size < 2 { fail Rejection.never_rises }
+  fitted = pooling.breakpoints(readings)
+  if fitted.size < 2 { fail Rejection.never_rises }
 
-  (first, last) = (breakpoints[0], breakpoints[breakpoints.size - 1])
+  (first, last) = (fitted[0], fitted[fitted.size - 1])
   (raw_span, pressure_span) = (last.raw - first.raw, last.pressure - first.pressure)
   if raw_span < sensor.min_raw_span {
     fail Rejection.narrow_in_counts(raw_span, sensor.min_raw_span)
@@ -278,26 +247,21 @@ pub fn fit(
     max_pressure: readings[0].pressure,
   }
 
-  prove not (stuck.covers(breakpoints[0]) and stuck.covers(breakpoints[1]))
+  prove not (stuck.covers(fitted[0]) and stuck.covers(fitted[1]))
   prove not readings.all(reading => stuck.covers(reading))
 
-  kept = thinned(breakpoints, readings, room_for_fit(limit, extends))
-  rows = rows_for(kept, sensor, extends)
+  kept = shape.kept(fitted, readings)
+  rows = shape.rows(kept, sensor)
   if sensor.tolerance is some(tolerance) and largest_error(readings, rows) > tolerance {
     reading = worst_reading(readings, rows)
-    is_size_to_blame = largest_error(readings, rows_for(breakpoints, sensor, extends)) <= tolerance
+    is_size_to_blame = largest_error(readings, shape.rows(fitted, sensor)) <= tolerance
     fail Rejection.out_of_tolerance(Miss {
       reading,
       error: distance(reading, rows),
       tolerance,
-      enough_breakpoints: if is_size_to_blame { breakpoints.size } else { none },
+      enough_breakpoints: if is_size_to_blame { fitted.size } else { none },
     })
   }
 
-  Curve {
-    sensor,
-    breakpoints: rows,
-    fitted_count: breakpoints.size,
-    added_count: rows.size - kept.size,
-  }
+  Curve { sensor, breakpoints: rows, fitted_count: fitted.size, added_count: rows.size - kept.size }
 }

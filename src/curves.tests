@@ -93,6 +93,6 @@ test "any run is rejected for a real reason, or gives a rising curve within it" 
 test "a thinned table that meets the tolerance is accepted, even if the whole fit wouldn't be" {
   sensor = Sensor { ..gauge(), tolerance: 1 }
   run = points([(0, 0), (400, 4), (500, 4), (501, 6), (1000, 10)])
-  expect fit(sensor, run, limit: 2).breakpoints == points([(0, 0), (1000, 10)])
+  expect fit(sensor, run, Shape { max_breakpoints: 2 }).breakpoints == points([(0, 0), (1000, 10)])
   expect fit(sensor, run) fails :out_of_tolerance(_)
 }

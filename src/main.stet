@@ -12,6 +12,7 @@ import ./pacing
 import ./pooling
 import ./rack { Rack }
 import ./report { FitSummary, Outcome, Status }
+import ./shapes { Shape }
 import ./thinning { MaxBreakpoints }
 
 // A rejected fit is never uploaded.
@@ -40,7 +41,7 @@ claim before Gateway.upload(_, curve) {
 // Every request is made for a sensor of the rack that was read, so `calibrate`'s claims cover it.
 claim never uses network except [calibrate]
 
-claim before calibrate(loaded, _, _, _, _) {
+claim before calibrate(loaded, _, _, _) {
   last read_rack returned found and identical(found, loaded)
 }
 
@@ -61,7 +62,7 @@ data Options {
   is_dry_run: Bool,    // fit and report, but send nothing
   shows_tables: Bool,  // print each accepted or updated table's rows under its line
 }
-  where curves.leaves_room(max_breakpoints, extends),
+  where shapes.leaves_room(max_breakpoints, extends),
     "--max-breakpoints must be at least 4 with --extend"
 
 type RunFiles = List<cli.File> where it.size > 0
@@ -73,6 +74,13 @@ Options is cli.Cli {
   extends as "--extend",
   is_dry_run as "--dry-run",
   shows_tables as "--show-tables"
+}
+
+fn Options.shape(self) -> Shape {
+  claim result.max_breakpoints == @max_breakpoints and result.extends == @extends
+  claim never panics
+
+  Shape { max_breakpoints: @max_breakpoints, extends: @extends }
 }
 
 type BadInput { message: LogLine }
@@ -108,21 +116,10 @@ fn chosen_gateway(options: Options) -> Gateway? {
   gateway.at(url, options.rate) catch e { fail BadInput { message: "--gateway: {e}" } }
 }
 
-fn calibrate(
-  loaded: Rack,
-  name: Str,
-  destination: Gateway?,
-  limit: MaxBreakpoints?,
-  extends: Bool,
-) -> Outcome {
-  proved require curves.leaves_room(limit, extends)
-
+fn calibrate(loaded: Rack, name: Str, destination: Gateway?, shape: Shape) -> Outcome {
   // What's pushed for a name is the fit of that sensor's own limits and readings.
-  claim before curves.fit(sensor, readings, most, is_extended) {
-    loaded.sensors.get(name) == sensor
-      and readings == loaded.readings_of(name)
-      and most == limit
-      and is_extended == extends
+  claim before curves.fit(sensor, readings, given) {
+    loaded.sensors.get(name) == sensor and readings == loaded.readings_of(name) and given == shape
   }
 
   claim before Gateway.upload(_, curve) {
@@ -130,7 +127,7 @@ fn calibrate(
   }
 
   claim before Gateway.upload(_, curve) {
-    if limit is some(most) { curve.breakpoints.size <= most }
+    if shape.max_breakpoints is some(most) { curve.breakpoints.size <= most }
   }
 
   claim before Gateway.activate(_, stored) { stored.sensor == name }
@@ -144,7 +141,7 @@ fn calibrate(
         own = curve.breakpoints[start..curve.breakpoints.size - (curve.added_count - start)]
         thinning.is_taken_from(own, pooling.breakpoints(loaded.readings_of(name)))
       }
-      and (extends or curve.added_count == 0)
+      and (shape.extends or curve.added_count == 0)
   }
 
   // The breakpoints that the report shows are those of the table that was activated.
@@ -194,9 +191,7 @@ fn calibrate(
 
   sensor = loaded.sensors.get(name) else return :undeclared
   readings = loaded.readings.get(name) else []
-  curve = curves.fit(sensor, readings, limit, extends) catch rejection {
-    return :rejected(rejection)
-  }
+  curve = curves.fit(sensor, readings, shape) catch rejection { return :rejected(rejection) }
 
   summary = FitSummary {
     breakpoints: curve.breakpoints,
@@ -219,17 +214,15 @@ spec fn statuses_so_far() -> [Status] {
 // Each line is printed as soon as it's known, since a large rack takes minutes.
 fn calibrate_all(loaded: Rack, destination: Gateway?, options: Options) -> u8 {
   // Each of the rack's names is calibrated once, in order.
-  claim before calibrate(_, name, _, _, _) { loaded.names().get(calibrate.calls.size) == name }
+  claim before calibrate(_, name, _, _) { loaded.names().get(calibrate.calls.size) == name }
   claim calibrate.calls.size == loaded.names().size
-  claim before calibrate(_, _, _, limit, extends) {
-    limit == options.max_breakpoints and extends == options.extends
-  }
+  claim before calibrate(_, _, _, shape) { shape == options.shape() }
 
   // The report is an entry for each of those outcomes, and then their totals.
   claim Console.print.calls.size == loaded.names().size + 1
   claim before Console.print(text) {
     if loaded.names().get(Console.print.calls.size) is some(name) {
-      last calibrate(_, calibrated, _, _, _) returned outcome
+      last calibrate(_, calibrated, _, _) returned outcome
         and calibrated == name
         and report.is_entry_for(text, name, outcome, options.shows_tables)
     } else {
@@ -241,7 +234,7 @@ fn calibrate_all(loaded: Rack, destination: Gateway?, options: Options) -> u8 {
 
   // A push never exits with 0 while a sensor is left on its old table.
   claim if result == 0 and destination is not none {
-    every calibrate(_, _, _, _, _) returned outcome { outcome is :updated(_, _) }
+    every calibrate(_, _, _, _) returned outcome { outcome is :updated(_, _) }
   }
 
   names = loaded.names()
@@ -250,12 +243,12 @@ fn calibrate_all(loaded: Rack, destination: Gateway?, options: Options) -> u8 {
   for at, name in names {
     invariant calibrate.calls.size == at and Console.print.calls.size == at
     invariant statuses == statuses_so_far()
-    invariant every calibrate(_, _, _, _, _) returned outcome {
+    invariant every calibrate(_, _, _, _) returned outcome {
       statuses.has(report.status_of(outcome))
         and (destination is none or outcome is not :accepted(_))
     }
 
-    outcome = calibrate(loaded, name, destination, options.max_breakpoints, options.extends)
+    outcome = calibrate(loaded, name, destination, options.shape())
     Console.print(report.entry(name, name_width, outcome, options.shows_tables))
     statuses.push(report.status_of(outcome))
   }
@@ -274,8 +267,7 @@ fn main() -> u8 {
   claim before calibrate_all(_, destination, given) {
     last cli.read<Options>(_, _, _, _, _) returned options
       and (destination is none) == options.is_dry_run
-      and given.max_breakpoints == options.max_breakpoints
-      and given.extends == options.extends
+      and given.shape() == options.shape()
       and given.shows_tables == options.shows_tables
   }
 
