@@ -7,17 +7,17 @@ import ./shapes { Shape }
 // An accepted fit. Only `fit` makes one, and nothing else can be uploaded.
 pub type Curve {
   pub readonly sensor: Sensor,
-  pub readonly breakpoints: List<Point>,
-  pub readonly fitted_count: Int,  // how many breakpoints there were before thinning
-  pub readonly added_count: Int,   // how many of the breakpoints came from extending
+  pub readonly rows: List<Point>,          // its table, after any thinning and extending
+  pub readonly fitted_count: Int,          // how many breakpoints there were before thinning
+  pub readonly added_count: Int,           // how many of the rows came from extending
+  pub readonly largest_error: Millionths,  // the most that the rows miss a reading by
 }
-  claim @breakpoints.size >= 2
-  claim every i in 1..@breakpoints.size {
-    @breakpoints[i - 1].raw < @breakpoints[i].raw
-      and @breakpoints[i - 1].pressure <= @breakpoints[i].pressure
+  claim @rows.size >= 2
+  claim every i in 1..@rows.size {
+    @rows[i - 1].raw < @rows[i].raw and @rows[i - 1].pressure <= @rows[i].pressure
   }
-  claim every point in @breakpoints { is_in_range(point, @sensor) }
-  claim spans_enough(@breakpoints, @sensor)
+  claim every point in @rows { is_in_range(point, @sensor) }
+  claim spans_enough(@rows, @sensor)
 
 spec fn is_in_range(point: Point, sensor: Sensor) -> Bool {
   sensor.min_raw <= point.raw <= sensor.max_raw
@@ -122,16 +122,17 @@ pub fn fit(sensor: Sensor, readings: [Point], shape: Shape = Shape {}) -> Curve 
   claim if succeeds { result.sensor == sensor }
   claim if succeeds {
     kept = shape.kept(pooling.breakpoints(readings), readings)
-    result.breakpoints == shape.rows(kept, sensor)
+    result.rows == shape.rows(kept, sensor)
       and result.fitted_count == pooling.breakpoints(readings).size
-      and result.added_count == result.breakpoints.size - kept.size
+      and result.added_count == result.rows.size - kept.size
+      and result.largest_error == largest_error(readings, result.rows)
   }
 
   // Added rows can't make up for a narrow span.
   claim if succeeds { spans_enough(pooling.breakpoints(readings), sensor) }
 
-  claim if succeeds and shape.max_breakpoints is some(most) { result.breakpoints.size <= most }
-  claim if succeeds { meets_tolerance(result.breakpoints, readings, sensor) }
+  claim if succeeds and shape.max_breakpoints is some(most) { result.rows.size <= most }
+  claim if succeeds { meets_tolerance(result.rows, readings, sensor) }
   claim if succeeds { never_reverses(readings, sensor.allowed_dip) }
   claim if succeeds {
     every reading in readings { is_in_range(reading, sensor) }
@@ -252,7 +253,8 @@ pub fn fit(sensor: Sensor, readings: [Point], shape: Shape = Shape {}) -> Curve 
 
   kept = shape.kept(fitted, readings)
   rows = shape.rows(kept, sensor)
-  if sensor.tolerance is some(tolerance) and largest_error(readings, rows) > tolerance {
+  error = largest_error(readings, rows)
+  if sensor.tolerance is some(tolerance) and error > tolerance {
     reading = worst_reading(readings, rows)
     is_size_to_blame = largest_error(readings, shape.rows(fitted, sensor)) <= tolerance
     fail Rejection.out_of_tolerance(Miss {
@@ -263,5 +265,11 @@ pub fn fit(sensor: Sensor, readings: [Point], shape: Shape = Shape {}) -> Curve 
     })
   }
 
-  Curve { sensor, breakpoints: rows, fitted_count: fitted.size, added_count: rows.size - kept.size }
+  Curve {
+    sensor,
+    rows,
+    fitted_count: fitted.size,
+    added_count: rows.size - kept.size,
+    largest_error: error,
+  }
 }

@@ -2,7 +2,7 @@ import ./helpers { gauge, points }
 
 test "a run up and down, with noisy counts, is accepted" {
   run = points([(100, 0), (498, 5), (900, 10), (506, 5), (102, 0)])
-  expect fit(gauge(), run).breakpoints == points([(101, 0), (502, 5), (900, 10)])
+  expect fit(gauge(), run).rows == points([(101, 0), (502, 5), (900, 10)])
 }
 
 test "the smallest fall in pressure is rejected" {
@@ -22,7 +22,7 @@ test "a sensor whose counts fall with pressure is rejected" {
 
 test "a dip is averaged out up to the allowed size, and no further" {
   run = points([(100, 0), (500, 5), (502, 4.5), (900, 10)])
-  expect fit(gauge(allowed_dip: 0.5), run).breakpoints == points([(100, 0), (501, 4.75), (900, 10)])
+  expect fit(gauge(allowed_dip: 0.5), run).rows == points([(100, 0), (501, 4.75), (900, 10)])
   expect fit(gauge(allowed_dip: 0.499999), run) fails :doubles_back(_, _)
 }
 
@@ -33,7 +33,7 @@ test "small dips that add up to a large one are rejected" {
 
 test "the ends of the declared range are in it, and nothing beyond them is" {
   ends = points([(0, -1), (1000, 10)])
-  expect fit(gauge(), ends).breakpoints == ends
+  expect fit(gauge(), ends).rows == ends
 
   strays = points([(-1, -1), (0, -1.000001), (1001, 10), (1000, 10.000001)])
   stray = strays[each(0..4)]
@@ -50,11 +50,8 @@ test "a curve needs two breakpoints" {
 
 test "a rise that's smaller than the allowed dip is accepted, unless the run ends no higher" {
   rising = points([(100, 1), (900, 1.000001)])
-  expect fit(gauge(allowed_dip: 5), rising).breakpoints == rising
-  expect fit(
-    gauge(allowed_dip: 1),
-    points([(100, 1), (400, 0), (600, 2), (900, 1)]),
-  ).breakpoints.size == 2
+  expect fit(gauge(allowed_dip: 5), rising).rows == rising
+  expect fit(gauge(allowed_dip: 1), points([(100, 1), (400, 0), (600, 2), (900, 1)])).rows.size == 2
   expect fit(gauge(allowed_dip: 1), points([(100, 1), (400, 1.5), (900, 0.5)])) fails :never_rises
 }
 
@@ -78,21 +75,21 @@ test "any run is rejected for a real reason, or gives a rising curve within it" 
   }
 
   expect not has_reversal
-  for i, point in curve.breakpoints {
+  for i, point in curve.rows {
     expect run.any(low => low.raw <= point.raw) and run.any(high => high.raw >= point.raw)
     expect run.any(low => low.pressure <= point.pressure)
     expect run.any(high => high.pressure >= point.pressure)
-    for later in curve.breakpoints[i + 1..] {
+    for later in curve.rows[i + 1..] {
       expect point.raw < later.raw and point.pressure <= later.pressure
     }
   }
 
-  expect fit(curve.sensor, run.reversed()).breakpoints == curve.breakpoints
+  expect fit(curve.sensor, run.reversed()).rows == curve.rows
 }
 
 test "a thinned table that meets the tolerance is accepted, even if the whole fit wouldn't be" {
   sensor = Sensor { ..gauge(), tolerance: 1 }
   run = points([(0, 0), (400, 4), (500, 4), (501, 6), (1000, 10)])
-  expect fit(sensor, run, Shape { max_breakpoints: 2 }).breakpoints == points([(0, 0), (1000, 10)])
+  expect fit(sensor, run, Shape { max_breakpoints: 2 }).rows == points([(0, 0), (1000, 10)])
   expect fit(sensor, run) fails :out_of_tolerance(_)
 }

@@ -44,7 +44,7 @@ fn checksum(file: Str) -> Text { codec.hex(sha256.sha256(file)) }
 
 spec fn describes(metadata: Metadata, curve: Curve) -> Bool {
   metadata.sensor == curve.sensor.name
-    and metadata.breakpoints == curve.breakpoints.size
+    and metadata.breakpoints == curve.rows.size
     and (metadata.min_raw, metadata.max_raw) == (curve.sensor.min_raw, curve.sensor.max_raw)
     and metadata.min_pressure == curve.sensor.min_pressure
     and metadata.max_pressure == curve.sensor.max_pressure
@@ -54,7 +54,7 @@ fn upload_form(curve: Curve, file: Str, file_checksum: Str) -> multipart.Encoded
   metadata = json.encode(Metadata {
     sensor: curve.sensor.name,
     sha256: file_checksum,
-    breakpoints: curve.breakpoints.size,
+    breakpoints: curve.rows.size,
     min_raw: curve.sensor.min_raw,
     max_raw: curve.sensor.max_raw,
     min_pressure: curve.sensor.min_pressure,
@@ -88,7 +88,7 @@ pub fn Gateway.upload(self, curve: Curve) -> StoredTable {
   // The form has this curve's breakpoints, under its own sensor's name and limits.
   claim before multipart.encode(parts) {
     parts is [:field("metadata", text), :file("table", _, "text/csv", file)]
-      and spells_table(file, curve.breakpoints)
+      and spells_table(file, curve.rows)
       and any metadata: Metadata {
         json.spells(text, metadata)
           and describes(metadata, curve)

@@ -11,7 +11,7 @@ import ./gateway { Gateway }
 import ./pacing
 import ./pooling
 import ./rack { Rack }
-import ./report { FitSummary, Outcome, Status }
+import ./report { Outcome, Status }
 import ./shapes { Shape }
 import ./thinning { MaxBreakpoints }
 
@@ -34,7 +34,7 @@ claim before Gateway.upload(_, _) {
 // No table is too large for the gateway.
 claim before Gateway.upload(_, curve) {
   any cli.read<Options>(_, _, _, _, _) returned options {
-    if options.max_breakpoints is some(most) { curve.breakpoints.size <= most }
+    if options.max_breakpoints is some(most) { curve.rows.size <= most }
   }
 }
 
@@ -127,7 +127,7 @@ fn calibrate(loaded: Rack, name: Str, destination: Gateway?, shape: Shape) -> Ou
   }
 
   claim before Gateway.upload(_, curve) {
-    if shape.max_breakpoints is some(most) { curve.breakpoints.size <= most }
+    if shape.max_breakpoints is some(most) { curve.rows.size <= most }
   }
 
   claim before Gateway.activate(_, stored) { stored.sensor == name }
@@ -136,20 +136,20 @@ fn calibrate(loaded: Rack, name: Str, destination: Gateway?, shape: Shape) -> Ou
   // from any rows that --extend puts beyond their ends.
   claim before Gateway.upload(_, curve) {
     loaded.sensors.get(name) is some(sensor)
-      and curves.meets_tolerance(curve.breakpoints, loaded.readings_of(name), sensor)
+      and curves.meets_tolerance(curve.rows, loaded.readings_of(name), sensor)
       and any start in 0..=curve.added_count {
-        own = curve.breakpoints[start..curve.breakpoints.size - (curve.added_count - start)]
+        own = curve.rows[start..curve.rows.size - (curve.added_count - start)]
         thinning.is_taken_from(own, pooling.breakpoints(loaded.readings_of(name)))
       }
       and (shape.extends or curve.added_count == 0)
   }
 
   // The breakpoints that the report shows are those of the table that was activated.
-  claim if result is :updated(summary, _) {
+  claim if result is :updated(shown, _) {
     last Gateway.upload(_, curve) returned stored
       and last Gateway.activate(_, activated) returned _
       and activated == stored
-      and summary.breakpoints == curve.breakpoints
+      and shown.rows == curve.rows
   }
 
   claim (result is :updated(_, _)) == Gateway.activate returned _
@@ -173,12 +173,9 @@ fn calibrate(loaded: Rack, name: Str, destination: Gateway?, shape: Shape) -> Ou
     last Gateway.upload returned stored and stored.id == table_id
   }
 
-  claim if result is :accepted(summary) | :updated(summary, _) {
-    last curves.fit returned curve
-      and summary.breakpoints == curve.breakpoints
-      and summary.fitted_count == curve.fitted_count
-      and summary.added_count == curve.added_count
-      and summary.largest_error == largest_error(loaded.readings_of(name), curve.breakpoints)
+  claim if result is :accepted(shown) | :updated(shown, _) {
+    last curves.fit returned shown
+      and shown.largest_error == largest_error(loaded.readings_of(name), shown.rows)
   }
 
   // So does the word that the report gives it, which is always one that the totals count.
@@ -193,18 +190,11 @@ fn calibrate(loaded: Rack, name: Str, destination: Gateway?, shape: Shape) -> Ou
   readings = loaded.readings.get(name) else []
   curve = curves.fit(sensor, readings, shape) catch rejection { return :rejected(rejection) }
 
-  summary = FitSummary {
-    breakpoints: curve.breakpoints,
-    fitted_count: curve.fitted_count,
-    added_count: curve.added_count,
-    largest_error: largest_error(readings, curve.breakpoints),
-  }
-
-  target = destination else return :accepted(summary)
+  target = destination else return :accepted(curve)
   if tasks.is_canceled() { return :interrupted }
   stored = target.upload(curve) catch failure { return :upload_failed(failure) }
   target.activate(stored) catch failure { return :activation_failed(failure, stored.id) }
-  :updated(summary, stored.id)
+  :updated(curve, stored.id)
 }
 
 spec fn statuses_so_far() -> [Status] {

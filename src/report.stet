@@ -1,22 +1,15 @@
 // What became of each sensor, in the engineer's words.
 import printf
 import web
-import ./curves { Miss, Rejection }
+import ./curves { Curve, Miss, Rejection }
 import ./gateway { ActivationFailure, UploadFailure }
 import ./pacing { Answer }
-import ./sensors { Millionths, Point, format_pressure }
+import ./sensors { Point, format_pressure }
 import ./tables
 
-pub data FitSummary {
-  breakpoints: List<Point>,
-  fitted_count: Int,
-  added_count: Int,
-  largest_error: Millionths,
-}
-
 pub type Outcome =
-  | accepted(FitSummary)  // only in a dry run
-  | updated(FitSummary, table_id: Text)
+  | accepted(Curve)  // only in a dry run
+  | updated(Curve, table_id: Text)
   | undeclared
   | rejected(Rejection)
   | interrupted
@@ -59,14 +52,13 @@ spec fn has_rows(text: [u8], breakpoints: [Point]) -> Bool {
 pub fn entry(name: Str, name_width: Int, outcome: Outcome, shows_tables: Bool) -> Text {
   claim result.parts('\n')[0] == line(name, name_width, outcome)
   claim match outcome {
-    :accepted(summary) | :updated(summary, _) if shows_tables =>
-      has_rows(result, summary.breakpoints)
+    :accepted(curve) | :updated(curve, _) if shows_tables => has_rows(result, curve.rows)
     else => result == line(name, name_width, outcome)
   }
 
   var text = line(name, name_width, outcome)
-  if shows_tables and outcome is :accepted(summary) | :updated(summary, _) {
-    for point in summary.breakpoints { text.add("\n{indented_row(point)}") }
+  if shows_tables and outcome is :accepted(curve) | :updated(curve, _) {
+    for point in curve.rows { text.add("\n{indented_row(point)}") }
   }
 
   text
@@ -89,8 +81,8 @@ fn line(name: Str, name_width: Int, outcome: Outcome) -> Text {
 
 fn details(outcome: Outcome) -> Text {
   match outcome {
-    :accepted(summary) => describe_fit(summary)
-    :updated(summary, table_id) => "table {table_id}, {describe_fit(summary)}"
+    :accepted(curve) => describe_fit(curve)
+    :updated(curve, table_id) => "table {table_id}, {describe_fit(curve)}"
     :undeclared => "it isn't in the sensors file"
     :rejected(:no_readings) => "it has no readings"
     :rejected(:never_rises) => "its readings don't rise, so there's only one breakpoint"
@@ -113,12 +105,12 @@ fn details(outcome: Outcome) -> Text {
   }
 }
 
-fn describe_fit(summary: FitSummary) -> Text {
-  kept_count = summary.breakpoints.size - summary.added_count
+fn describe_fit(curve: Curve) -> Text {
+  kept_count = curve.rows.size - curve.added_count
   var size = "{kept_count} breakpoints"
-  if kept_count < summary.fitted_count { size.add(" of {summary.fitted_count}") }
-  if summary.added_count > 0 { size.add(" and {summary.added_count} added") }
-  "{size}, largest error {format_pressure(summary.largest_error)}"
+  if kept_count < curve.fitted_count { size.add(" of {curve.fitted_count}") }
+  if curve.added_count > 0 { size.add(" and {curve.added_count} added") }
+  "{size}, largest error {format_pressure(curve.largest_error)}"
 }
 
 fn describe_miss(miss: Miss) -> Text {

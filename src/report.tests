@@ -1,4 +1,4 @@
-import ./helpers { points }
+import ./helpers { gauge, points }
 
 test "a reply without the right receipt is explained" {
   unconfirmed = "A  failed    unchanged, as the upload wasn't confirmed"
@@ -17,13 +17,7 @@ test "a request that the gateway's Retry-After held back is explained" {
 }
 
 test "neither a name nor a table's id can forge a line" {
-  summary = FitSummary {
-    breakpoints: points([(0, 0), (9, 9)]),
-    fitted_count: 2,
-    added_count: 0,
-    largest_error: 0,
-  }
-
-  expect line("é\r", 3, :updated(summary, "t1\nB  updated"))
+  curve = curves.fit(gauge(), points([(0, 0), (9, 9)]))
+  expect line("é\r", 3, :updated(curve, "t1\nB  updated"))
     == "é\u{fffd}   updated   table t1\u{fffd}B  updated, 2 breakpoints, largest error 0"
 }

@@ -25,9 +25,9 @@ pub fn row(point: Point) -> Text {
 }
 
 pub fn table_file(curve: Curve) -> Text {
-  claim spells_table(result, curve.breakpoints)
+  claim spells_table(result, curve.rows)
 
   var file = "raw,pressure"
-  for point in curve.breakpoints { file.add("\n{row(point)}") }
+  for point in curve.rows { file.add("\n{row(point)}") }
   file + "\n"
 }
