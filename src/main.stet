@@ -5,13 +5,14 @@ import settings
 import sockets
 import system
 import tasks
-import ./curves
+import ./curves { Curve }
 import ./distances { largest_error }
 import ./gateway { Gateway }
 import ./pacing
 import ./pooling
 import ./rack { Rack }
 import ./report { Outcome, Status }
+import ./sensors { Point }
 import ./shapes { Shape }
 import ./thinning { MaxBreakpoints }
 
@@ -116,8 +117,21 @@ fn chosen_gateway(options: Options) -> Gateway? {
   gateway.at(url, options.rate) catch e { fail BadInput { message: "--gateway: {e}" } }
 }
 
+// Apart from any rows that --extend puts beyond their ends, it has only fitted breakpoints.
+spec fn invents_no_breakpoint(curve: Curve, readings: [Point], shape: Shape) -> Bool {
+  (shape.extends or curve.added_count == 0) and any start in 0..=curve.added_count {
+    kept = curve.rows[start..curve.rows.size - (curve.added_count - start)]
+    thinning.is_taken_from(kept, pooling.breakpoints(readings))
+  }
+}
+
+spec fn sent_nothing() -> Bool {
+  Gateway.upload never called and Gateway.activate never called
+}
+
+// The rules that these claims name are those in NOTES.md.
 fn calibrate(loaded: Rack, name: Str, destination: Gateway?, shape: Shape) -> Outcome {
-  // What's pushed for a name is the fit of that sensor's own limits and readings.
+  // Rule 3: what's pushed for a name is the fit of that sensor's own limits and readings.
   claim before curves.fit(sensor, readings, given) {
     loaded.sensors.get(name) == sensor and readings == loaded.readings_of(name) and given == shape
   }
@@ -126,65 +140,54 @@ fn calibrate(loaded: Rack, name: Str, destination: Gateway?, shape: Shape) -> Ou
     last curves.fit returned curve and curve.sensor.name == name
   }
 
-  claim before Gateway.upload(_, curve) {
-    if shape.max_breakpoints is some(most) { curve.rows.size <= most }
-  }
-
   claim before Gateway.activate(_, stored) { stored.sensor == name }
 
-  // What's uploaded meets the declared tolerance, and has only the fit's own breakpoints, apart
-  // from any rows that --extend puts beyond their ends.
+  // Rule 2: what's uploaded meets the declared tolerance.
   claim before Gateway.upload(_, curve) {
     loaded.sensors.get(name) is some(sensor)
       and curves.meets_tolerance(curve.rows, loaded.readings_of(name), sensor)
-      and any start in 0..=curve.added_count {
-        own = curve.rows[start..curve.rows.size - (curve.added_count - start)]
-        thinning.is_taken_from(own, pooling.breakpoints(loaded.readings_of(name)))
-      }
-      and (shape.extends or curve.added_count == 0)
   }
 
-  // The breakpoints that the report shows are those of the table that was activated.
-  claim if result is :updated(shown, _) {
-    last Gateway.upload(_, curve) returned stored
-      and last Gateway.activate(_, activated) returned _
-      and activated == stored
-      and shown.rows == curve.rows
+  // Rule 4: it fits the gateway, and neither thinning nor extending has changed a breakpoint.
+  claim before Gateway.upload(_, curve) {
+    invents_no_breakpoint(curve, loaded.readings_of(name), shape)
+      and if shape.max_breakpoints is some(most) { curve.rows.size <= most }
   }
 
-  claim (result is :updated(_, _)) == Gateway.activate returned _
-  claim if result is :interrupted | :upload_failed(_) | :rejected(_) | :undeclared {
-    Gateway.activate never called
-  }
+  // Rule 7: no step is repeated, and each outcome says how far the steps really got.
+  claim curves.fit.calls.size <= 1
+    and Gateway.upload.calls.size <= 1
+    and Gateway.activate.calls.size <= 1
 
-  claim if destination is none {
-    Gateway.upload never called and Gateway.activate never called
-  }
-
-  // Each outcome says what really happened.
-  claim (result is :undeclared) == not loaded.sensors.has(name)
-  claim (result is :rejected(_)) == curves.fit failed _
-  claim if result is :rejected(reason) { curves.fit failed reason }
-  claim (result is :accepted(_)) == (destination is none and curves.fit returned _)
-  claim (result is :upload_failed(_)) == Gateway.upload failed _
-  claim if result is :activation_failed(:not_done(_), _) { Gateway.activate failed :not_done(_) }
-  claim Gateway.activate.calls.size <= 1
-  claim if result is :updated(_, table_id) | :activation_failed(_, table_id) {
-    last Gateway.upload returned stored and stored.id == table_id
-  }
-
-  claim if result is :accepted(shown) | :updated(shown, _) {
-    last curves.fit returned shown
-      and shown.largest_error == largest_error(loaded.readings_of(name), shown.rows)
+  claim match result {
+    :undeclared => not loaded.sensors.has(name) and sent_nothing()
+    :rejected(reason) => curves.fit failed reason and sent_nothing()
+    :accepted(curve) => curves.fit returned curve and sent_nothing()
+    :interrupted => sent_nothing()
+    :upload_failed(_) => Gateway.upload failed _ and Gateway.activate never called
+    :activation_failed(failure, table_id) => last Gateway.upload returned stored
+      and stored.id == table_id
+      and (failure is :unknown(_) or Gateway.activate failed :not_done(_))
+    :updated(curve, table_id) => last Gateway.upload(_, curve) returned stored
+      and stored.id == table_id
+      and last Gateway.activate(_, stored) returned _
   }
 
   // So does the word that the report gives it, which is always one that the totals count.
   claim match report.status_of(result) {
     :accepted => destination is none and curves.fit returned _
-    :updated => Gateway.activate returned _
+    :updated => destination is not none and Gateway.activate returned _
     :rejected => not loaded.sensors.has(name) or curves.fit failed _
     :failed => destination is not none and curves.fit returned _ and not Gateway.activate returned _
   }
+
+  // And the error that it shows is that of the rows that it shows.
+  claim if result is :accepted(curve) | :updated(curve, _) {
+    curve.largest_error == largest_error(loaded.readings_of(name), curve.rows)
+  }
+
+  // A dry run sends nothing.
+  claim if destination is none { sent_nothing() }
 
   sensor = loaded.sensors.get(name) else return :undeclared
   readings = loaded.readings.get(name) else []
