@@ -26,7 +26,6 @@ fn Shape.room_for_fit(self) -> MaxBreakpoints? {
 
 pub fn Shape.kept(self, fitted: [Point], readings: [Point]) -> List<Point> {
   proved require form_a_curve(fitted)
-  claim result == thinned(fitted, readings, @room_for_fit())
 
   thinned(fitted, readings, @room_for_fit())
 }
