@@ -30,7 +30,7 @@ pub fn for_each_row<T: csv.Csv + Owned, E>(
     used = csv.column_names<T>()
     tidied = without_unused_repeats(text, used)
     var reader = csv.named_reader(tidied else text, ',')
-    for column in optional_columns { check_not_mistyped(column, reader.names, used) }
+    if not optional_columns.is_empty() { check_headings(reader.names, used, optional_columns) }
     reader.rename_columns(heading => column_name(heading))
     options = csv.RecordOptions { allow_missing: optional_columns, trim_cells: true }
     while next_row(edit reader) { handle(reader.decode<T>(options), reader.line) }
@@ -99,11 +99,14 @@ fn without_unused_repeats(text: Str, used: [Text]) -> Text? {
 }
 
 // An unknown column is ignored, so a slip in an optional one's heading would turn its check off.
-fn check_not_mistyped(column: Str, headings: [Text], used: [Text]) {
-  if headings.any(heading => column_name(heading) == column) { return }
-  for heading in headings {
-    if not used.has(column_name(heading)) and looks_like_column(heading, column) {
-      fail InvalidCsv.mistyped_heading(heading, column)
+fn check_headings(headings: [Text], used: [Text], optional_columns: [Str]) {
+  names = headings.map(heading => column_name(heading))
+  for column in optional_columns {
+    if names.has(column) { continue }
+    for at, heading in headings {
+      if not used.has(names[at]) and looks_like_column(heading, column) {
+        fail InvalidCsv.mistyped_heading(heading, column)
+      }
     }
   }
 }
