@@ -1,10 +1,15 @@
 # calpush
-Fits a rising, piecewise-linear calibration curve to each pressure sensor's reference runs, rejects
-the fits that double back, span too little or miss their tolerance, uploads the others to an
-instrument gateway and switches each sensor to its new table.
+calpush calibrates a rack of pressure sensors. You give it reference runs, which pair each sensor's
+raw counts with the true pressure. It fits a rising, piecewise-linear curve to each sensor, and
+rejects the fits that can't be trusted. It uploads the others to an instrument gateway as tables,
+switches each sensor to its new table, and reports what became of every sensor.
 
-Build it with `stet release -o out/calpush`, and keep the files in out/ together. Then look at the
-fits, without sending anything:
+## Running it
+Build the program, and keep the files in out/ together.
+
+    $ stet release -o out/calpush
+
+Begin with a dry run, which shows the fits and sends nothing.
 
     $ out/calpush --dry-run examples/sensors.csv examples/run.csv
     PT-101  accepted  3 breakpoints, largest error 0.012315
@@ -12,260 +17,120 @@ fits, without sending anything:
     PT-103  accepted  3 breakpoints, largest error 0.023036
     2 accepted, 1 rejected
 
-With `--show-tables`, each `accepted` or `updated` line is followed by its table's rows, as in the
-uploaded file, indented by four spaces. `--max-breakpoints` thins each table to what the gateway can
-hold, and `--extend` carries it on past the ends of the runs.
+The *largest error* is the furthest that any reading's pressure is from the table's curve. To push
+the tables, put `--gateway URL`, with your gateway's address, in place of `--dry-run`. Each sensor
+is then reported as `updated`, `rejected` or `failed`. A failed one is `unchanged`, unless its line
+says `check the gateway`, which means that its activation got no clear answer. It's safe to run the
+command again.
 
-    $ out/calpush --dry-run --show-tables --max-breakpoints 2 examples/sensors.csv examples/run.csv
-    PT-101  accepted  2 breakpoints of 3, largest error 0.053435
-        411,0
-        3686,10
-    PT-102  rejected  it doubles back from pressure 7.5 at 2140 counts to pressure 5 at 2210 counts
-    PT-103  accepted  2 breakpoints of 3, largest error 0.03816
-        398,0
-        3702,10
-    2 accepted, 1 rejected
-
-To push them, give your gateway's address. `--rate` is the most requests to send in a second, and is
-2 by default.
-
-    $ out/calpush --gateway http://localhost:8080 --rate 3 examples/sensors.csv examples/run.csv
-
-Each sensor is then reported as `updated`, `rejected` or `failed`. A failed one is `unchanged`,
-unless its line says `check the gateway`, which means that the activation got no clear answer. It's
-safe to run the command again.
-
-| Exit code | Meaning |
+| Option | What it does |
 |-|-|
-| 0 | Every sensor was updated, or accepted in a dry run |
-| 1 | Some were rejected, and none failed |
-| 2 | An option or a file has a mistake, and nothing was sent |
-| 3 | Some failed |
-| 101 | In place of 0, if the report couldn't be written, as on a full disk. The push carries on, and 1 and 3 are kept |
+| `--rate N` | It sends at most N requests in a second. The default is 2. |
+| `--max-breakpoints N` | It thins each table to at most N rows, where N is from 2 to 1024. |
+| `--extend` | It adds a row at each end of the sensor's counts, on the line through the first and last breakpoints. Two of N are always set aside for those, so N has to be at least 4. |
+| `--show-tables` | It prints the rows of each accepted or updated table under its line. |
 
-A closed pipe, as after `| head`, does stop the push, and a shell then shows 141.
+| Exit code | What it means |
+|-|-|
+| 0 | Every sensor was updated, or was accepted in a dry run. |
+| 1 | Some sensors were rejected, and none failed. |
+| 2 | An option or a file has a mistake, and nothing was sent. |
+| 3 | Some sensors failed. |
+| 101 | It would have been 0, but the report couldn't be written, as on a full disk. |
 
 ## The files
-Give one sensors file, and one or more run files. They're CSV in UTF-8 with a header. Other columns
-are ignored, unless they look like a slip (see below). Counts are whole numbers. Pressures have up to
-six decimal places, in the unit that the gateway expects for that sensor.
+Give one sensors file, and then one or more run files. They're CSV in UTF-8, with a header. Counts
+are whole numbers. Pressures have up to six decimal places, may have an exponent, and are in the
+unit that the gateway expects for that sensor.
 
-Any pressure, including a tolerance or its percentage, may have an exponent, as in `5.00000E+00`.
-That's `e` or `E`, an optional sign, and one to three digits. It means exactly the number written
-out, and is never rounded, so `9.9999999E+00` is refused. Counts can't have one, and tables and
-reports never show one.
+A run file has the columns `sensor,raw,pressure`, with its readings in any order, and has to end
+with a line break. The sensors file has `sensor,min_raw,max_raw,min_pressure,max_pressure`. It may
+also have these columns, whose cells may be blank:
 
-- **Sensors:** `sensor,min_raw,max_raw,min_pressure,max_pressure`, and optionally `allowed_dip`,
-  `min_raw_span`, `min_pressure_span` and `tolerance`.
-- **Runs:** `sensor,raw,pressure`, with the readings in any order.
+| Column | A fit is rejected if | By default |
+|-|-|-|
+| `allowed_dip` | the pressure falls by more than this while the counts don't, so that it *doubles back*. | It's 0, which suits a few set pressures. A dense sweep needs about the size of its noise. |
+| `min_raw_span`, `min_pressure_span` | its breakpoints span less than this, as a dead sensor's would. | It's a hundredth of the declared range. |
+| `tolerance` | its largest error is above this pressure (`0.05`) or share of the pressure range (`0.25%`). | There's no check. |
 
-Either kind of file is refused if any cell holds a line break, even in the header or an ignored
-column, since a lone `"`, such as a ditto mark, would hide the rows after it. The message gives the
-line on which that cell's row begins. Quoted cells on one line are fine.
+A fit is also rejected if a reading is outside the declared ranges, if the readings don't rise, or
+if the sensor isn't declared. Other columns are ignored. But the run stops if a heading or a name
+looks like a slip, such as `tolerence` or `pt 101` for `PT-101`, or if a cell holds a line break.
+NOTES.md has the exact rules for the files, the fit and the requests.
 
-A run file has to end with a line break, or it's refused as possibly cut off. If it's complete, add
-one. **A file that's cut exactly at a line's end can't be noticed.** The sensors file needs no final
-line break.
-
-### Slips in typing
-A text's *plain form* is its letters and digits alone, of any script, in lower case.
-
-A run file is refused if it has an undeclared name with the same plain form as a declared one, such
-as `pt 101` for `PT-101`, since that sensor would be fitted to only some of its readings. The message
-gives the line and the first such declared name. Declared names that look alike are separate sensors.
-
-**Other slips in a name aren't caught,** such as `PT-1O1` for `PT-101`, a letter from another script,
-or an accent that's stored apart from its letter in only one file. The stray name is reported as
-rejected, but the real sensor is still pushed with its other readings. A dry run shows that first.
-
-If the sensors file lacks one of its optional columns, it's refused for an unknown heading whose
-plain form begins with that column's, such as `tolerance (%)`, or is within two characters added,
-dropped or changed of it, such as `tolerence`. The message gives the heading and the column. To keep
-such a heading, add the column too, with blank cells.
-
-**Other slips in a heading aren't caught,** such as `tol`, `max tolerance` or `tolerence (bar)`. That
-column is ignored, so the sensors get the default, which for a tolerance is no check.
-
-## The fit
-A sensor's readings from all runs are sorted by counts. Neighbors that don't rise, such as repeated
-readings at one pressure, are pooled, and each pool becomes a breakpoint at its mean (centered
-isotonic regression). The *largest error* is the furthest that any reading's pressure is from the
-curve.
-
-A fit is rejected if:
-- it doubles back, which means that one reading has a lower pressure than another, by more than the
-  sensor's `allowed_dip`, at the same or higher counts. The default is 0, which suits runs at a few
-  set pressures. A dense, noisy sweep needs about the size of its noise.
-- a reading is outside the sensor's declared ranges.
-- there would be fewer than two breakpoints, or the sensor isn't declared.
-- none of those applies, but its table spans fewer counts than `min_raw_span`, or else less pressure
-  than `min_pressure_span`. A span is the last breakpoint's value minus the first's, before any
-  extending, and equal is enough.
-- none of those applies, but its table, after any thinning and extending, has a largest error above
-  the sensor's `tolerance`. Equal is enough.
-
-A minimum span that's missing or blank is a hundredth of that declared range's width, rounded up to
-a whole count or a millionth. For 0 to 4095 counts and 0 to 10 pressure, that's 41 and 0.1. A
-minimum of 0 turns its check off. One that's negative, or above its range's width, is a mistake in
-the file. The minimums catch a dead sensor, or noise at one set pressure, but **a faulty sensor that
-spans enough still passes.**
-
-## A table's size
-`--max-breakpoints N` takes 2 to 1024. Without it, or if a fit has N breakpoints or fewer, the table
-is the whole fit. Otherwise it's thinned:
-
-1. The first candidate has only the fit's first and last breakpoints.
-2. Each next one adds the fit's breakpoint whose pressure is furthest from the previous candidate's
-   curve, or the lowest in counts on a tie. The last candidate has N.
-3. The table is the candidate with the smallest largest error over all the sensor's readings, or the
-   shortest on a tie. So it may have fewer than N.
-
-The report then says, for instance, `3 breakpoints of 47, largest error 0.5`. That error, the
-uploaded file and its metadata are those of the thinned table. **Another choice of N breakpoints may
-fit better.**
-
-Two hundred sweeps of 10,000 readings are thinned to 32 in a second or two. Thinning them to 1024
-takes about as long if they're noisy, but up to 40 s if they're straight, with a regular ripple.
-
-## Extending a table
-A table stops where its runs do, so a reference that only reaches 8 bar says nothing about the rest
-of a 10 bar sensor. `--extend` takes the straight line through the table's first and last
-breakpoints, and adds a row on it at the sensor's `min_raw`, and another at its `max_raw`. Each
-pressure is rounded to a millionth, with a half going to the higher one. An end that's already at
-those counts gets no row. **An added row is an estimate, and not a measurement.**
-
-No value may be outside the declared pressure range. **If the line leaves that range first, the table
-stops short,** with its row at the last whole count that's in range, or with no row if that's the
-table's own end. For 0 to 4095 counts and 0 to 10 bar, the breakpoints `410,0` and `3031,8` gain only
-`3686,9.999237`. `--show-tables` shows where each table ends. To reach all of the counts, declare a
-wider pressure range, which also raises a percentage tolerance and the default minimum span.
-
-With `--max-breakpoints N`, two rows are always set aside. The fit is thinned as for N − 2 and then
-extended, so N has to be at least 4.
-
-The report counts added rows apart, as in `3 breakpoints and 2 added` or `3 breakpoints of 47 and 1
-added`. The largest error, the tolerance check, the shown rows, the uploaded file and its metadata
-are those of the extended table.
-
-## Tolerance
-A `tolerance` is a pressure, such as `0.05`, or a percentage of the width of the declared pressure
-range, such as `0.25%` or `0.25 %`. A percentage has up to six decimal places, and its result is
-rounded down to a millionth. A missing column or a blank cell means no check, and 0 demands an exact
-fit. One that's unreadable, negative, over 100% or above the range's width is a mistake in the file.
-
-The reason for a rejection names the worst reading, and on a tie the lowest in counts, then in
-pressure: `its table misses pressure 4 at 1000 counts by 0.5, and its tolerance is 0.4`. If it ends
-`; all 5 breakpoints would meet it`, the whole fit would have passed, and the size is to blame.
-With `--extend`, the whole fit is extended for that check too, but the count is its own.
-
-**A tolerance can't catch a mistyped reference pressure that the table passes through.**
-
-## The gateway's API
+## What the gateway has to do
 1. `POST /tables` takes a multipart form. Its file `table` is CSV, with the columns `raw,pressure`.
    Its field `metadata` is JSON, with `sensor`, the file's `sha256` in hex, the number of
    `breakpoints`, and the four declared limits. The gateway confirms with a 200 or 201 and the
    receipt `{"table_id": "…", "sensor": "…", "sha256": "…"}`, which has to match what was sent.
 2. `POST /activations` takes `{"sensor": "…", "table_id": "…"}`. The gateway confirms with a 200,
-   201 or 204, whose body is empty, white space or a JSON object. That object's `error` has to be
-   missing or null, and its `sensor` and `table_id`, where present, have to be those sent. After any
-   other body, the activation isn't tried again, and the sensor is `failed`, with `check the gateway`
-   and the start of the reply.
+   201 or 204, whose body is blank or a JSON object. That object's `error` has to be missing or
+   null, and its `sensor` and `table_id`, where present, have to be those sent.
 
-Either request may be sent again, so the gateway has to allow repeats.
+There's no sign-in. Either request may be sent again, so the gateway has to allow repeats.
+
+## Limits that could hurt you
+**Some mistakes in the files go unnoticed.**
+- A run file that's cut exactly at a line's end is trusted. A sensors file that's cut inside its
+  last cell can still be read, so a tolerance of `1%` may become `1`.
+- Some slips in a name aren't caught, such as `PT-1O1`, a letter from another script, or an accent
+  that's stored apart from its letter in only one file. The stray name is rejected, but the real
+  sensor is pushed with its other readings. A dry run shows that first.
+- Some slips in a heading aren't caught, such as `tol`, `max tolerance` or `tolerence (bar)`. That
+  column is ignored, so the sensors get its default.
+- An `allowed_dip` may be wider than its range, and then no fall is rejected for doubling back.
+
+**An accepted table can still be wrong.**
+- Without a tolerance, any error is accepted. A faulty sensor that spans enough passes too.
+- No tolerance catches a mistyped reference pressure that the table passes through. Runs that
+  disagree can also pass any tolerance, if their set pressures differ.
+- A table stops where its runs do, and a row that `--extend` adds is only an estimate. It stretches
+  even a run that barely spans its minimums over all the counts.
+- If its line leaves the pressure range first, `--extend` stops short, and only `--show-tables`
+  shows that. A wider declared range avoids it, but also raises a percentage tolerance and the
+  default minimum span.
+- Thinning may not find the best choice of N breakpoints.
+
+**A push can fail, or be cut short.**
+- The program has only been run against fake gateways.
+- An HTTPS gateway fails if its replies end only by an abrupt close, with no stated length.
+- Each request has to be answered in 10 s. Unless it's thinned, a sweep of 200,000 readings can
+  give a 3 MB table.
+- Two pushes at the same time each send at the full rate.
+- A closed pipe, as after `| head`, stops the push, and a shell then shows exit code 141. After
+  Ctrl-C, the report is cut short if it takes over 5 s more, or if you press Ctrl-C again.
+- Thinning 200 sweeps of 10,000 readings usually takes a second or two. Thinning them to 1024 can
+  take nearly a minute if they're straight, with a regular ripple.
 
 ## What's proved, and what's only tested
-The following are proved for every input. The proofs take Stet's libraries, such as those for CSV,
-JSON, forms and HTTP, as given. They don't say that a run can't crash or run out of memory.
+These are proved for every input, starting from the rows that were read and stopping where a request
+is handed to the HTTP client. The proofs take Stet's libraries as given, and don't rule out a crash.
 
-The proofs start from the rows that were read. Opening the right files, finding each column by its
-heading, reading the number in each cell and taking in every row are only tested.
+- Nothing is sent if a row has a line break in a cell, if a run file doesn't end with one, or if an
+  undeclared name looks like a declared one.
+- Each table comes from its own sensor's row and readings. It strictly increases in counts, never
+  decreases in pressure, stays in the declared ranges, and meets the minimum spans, any tolerance
+  and `--max-breakpoints`.
+- Readings that double back or leave the ranges are never accepted. Readings that do neither, and
+  that end higher than they start, always are if their table meets its spans and tolerance. The
+  reason that's found for a rejection is true, and so is the largest error.
+- Thinning keeps the first and last breakpoints, and never moves or invents one. Extending only adds
+  a row beyond each end, on the line through them and as far out as the ranges allow.
+- A dry run sends nothing, and a rejected fit is never uploaded. The uploaded file reads back as
+  exactly the table, and is activated only after a matching receipt. Every try at a request first
+  waits for the rate limiter.
+- If the run finishes and can write its output, the report lists each sensor once with its true
+  status, and the totals and exit code follow from those. A sensor is `updated` only if its
+  activation was confirmed, and any rows shown are those of its table.
 
-**The files**
-- Every reading, and every sensor's limits, comes from a row with no line break in any cell. That
-  the same holds of the header is only tested.
-- Nothing is sent unless every run file, as it was read, ends with a line break.
-- Nothing is sent if a run has an undeclared name with the plain form of a declared one, and no other
-  name is refused as a slip. Working out a plain form, and naming the first match, are only tested.
-- A sensor's minimum spans are those in its row, or else a hundredth of its ranges, rounded up. They
-  are never negative, or wider than its ranges.
-- A sensor's tolerance is the pressure in its row, or that percentage of its range's width, rounded
-  down. It's never negative, or wider than the range. Reading the cell's text is only tested.
+The rest is only tested. That includes:
+- Opening the right files, reading their headings and cells, and taking in every row are only
+  tested. So are deciding what looks like a slip, and that correct files and options aren't refused.
+- That the breakpoints are the right means, and that thinning picks the right ones, is tested
+  against a plain model. So a table is only proved to be close to its readings if it has a tolerance.
+- That an accepted table does go on to be pushed is only tested. So are the gateway's address, the
+  names of the JSON fields, retries, Ctrl-C, and that the waits are long enough for `--rate`.
+- Whatever follows the status on a report's line is only tested, including that `unchanged` is true
+  when replies are lost. So are the error messages, and exit codes 2 and 101.
 
-That a mistyped heading is refused is only tested. So is that correct files and options aren't.
-
-**The fit**
-- An accepted curve has at least two breakpoints. They strictly increase in counts, never decrease
-  in pressure, lie within the sensor's declared ranges, and span at least its minimums, even without
-  any added rows.
-- Readings that double back, leave the declared ranges or all have one pressure are never accepted.
-  Nor are readings that all fit in a range narrower than one of the minimum spans.
-- A run is always accepted if it's in range, doesn't double back and rises, and its table meets the
-  sensor's minimum spans and tolerance. It rises if every reading at its highest counts has more
-  pressure than every reading at its lowest.
-- A fit is rejected for doubling back or leaving its range only if its readings really do so. It's
-  rejected for having no readings exactly when it has none.
-- It's rejected for not rising only if it ends no higher than it starts, and no two of its pressures
-  differ by more than twice the `allowed_dip`. By default, that means that they're all the same.
-- It's rejected for a span only if that span is below its minimum, and none of the reasons above
-  applies. If both spans are too small, the reason is the span of counts.
-- It's rejected for its tolerance only if the table misses a reading by more than that, and no other
-  reason applies. `--max-breakpoints` is blamed exactly when the whole fit, extended if the table
-  was, would have passed.
-- The readings, spans and errors that are found for a rejection are the real ones.
-- A fit that's within `--max-breakpoints`, less two with `--extend`, is kept whole. Thinning keeps
-  the first and last breakpoints, and never moves or invents one.
-- Extending adds at most one row beyond each end, and never moves or drops one. An added row is on
-  the line through the first and last breakpoints, to the nearest millionth. The table reaches
-  `min_raw` and `max_raw`, unless that line leaves the pressure range first. Then it stops at the
-  last count that's in range.
-- Without `--extend`, the table is just the thinned fit.
-- The largest error is the worst reading's distance from the curve, to the nearest millionth.
-
-**A table is only proved to be close to its readings if its sensor has a tolerance.** That the
-breakpoints are the means described under "The fit" is only tested, against the textbook formula and
-a model. So is that thinning picks the candidate that's described above.
-
-**What's sent**
-- Only an accepted curve is uploaded, and a dry run sends nothing.
-- No table is uploaded with more breakpoints than `--max-breakpoints`, counting added rows, or that
-  misses any of its sensor's readings by more than its tolerance.
-- The curve that's uploaded under a name was fitted from the limits in that sensor's row, and the
-  readings in the rows that name it.
-- The table file reads back as exactly the curve's breakpoints, so the rules above hold of its text.
-  Every try at an upload sends a form with that file, its checksum, and its sensor's name and
-  limits.
-- A table is activated only after its upload got a 200 or 201, and a receipt with that table's id,
-  the sensor's name and the checksum of the file. Every try at the activation names that sensor and
-  that id.
-- Every request, including a retry, first waits for the rate limiter. That the waits are long enough
-  to keep to `--rate` is only tested.
-
-These proofs stop where a request is handed to the HTTP client. The gateway's address and the names
-of the JSON fields are only tested.
-
-**The report**
-
-These rules are for a run that finishes, and can write its output. The report is cut short by a
-closed pipe, by a second Ctrl-C, or if it still isn't done 5 s after the first.
-- If the options and files have no mistake that stops the run, there's a report. Apart from tables'
-  rows, it has exactly one line for each name that's declared or has readings, and then the totals.
-  A sensor's line begins with the name and its status.
-- With `--show-tables`, an `updated` line is followed by rows that read back as exactly the
-  breakpoints of the table that was activated, and an `accepted` line by those of its table. No
-  other line has rows. That they match the file letter for letter is only tested.
-- A sensor is `updated` only if its activation got a 200, 201 or 204, with a body that confirms it as
-  described under "The gateway's API". It's `rejected` exactly when it's undeclared or its fit was
-  rejected. Any other is `failed`, or `accepted` with `--dry-run`.
-- The totals count those statuses, and an exit code of 0, 1 or 3 follows from them as in the table
-  above. The 101 for a report that can't be written is only tested.
-
-Whatever follows the status on a line is only tested. That includes printing the right reason and
-figures, such as the largest error, and that `unchanged` is true when replies are lost. That a
-confirmed activation is never reported as `failed` is only tested too, and so is that the gateway is
-only blamed for a pause that it asked for.
-
-**Also only tested** are the messages and the exit code for a mistake in an option or a file,
-retries, Ctrl-C, and that an accepted curve does go on to be uploaded and activated. Generated racks
-run through the whole command, with a gateway that fails for some sensors, and are compared with a
-plain model (src/model.tests). The gateways in the tests are fakes, and the program hasn't been run
-against a real one.
+To check all of this, run `stet prove --thorough` and `stet test --thorough --scripts`.
