@@ -106,8 +106,8 @@ There's no sign-in. Either request may be sent again, so the gateway has to allo
 These are proved for every input, starting from the rows that were read and stopping where a request
 is handed to the HTTP client. The proofs take Stet's libraries as given, and don't rule out a crash.
 
-- Nothing is sent if a row has a line break in a cell, if a run file doesn't end with one, or if an
-  undeclared name looks like a declared one.
+- Every reading and limit comes from a row with no line break in any cell. Nothing is sent if a run
+  file doesn't end with a line break, or if an undeclared name looks like a declared one.
 - Each table comes from its own sensor's row and readings. It strictly increases in counts, never
   decreases in pressure, stays in the declared ranges, and meets the minimum spans, any tolerance
   and `--max-breakpoints`.
@@ -119,17 +119,19 @@ is handed to the HTTP client. The proofs take Stet's libraries as given, and don
 - A dry run sends nothing, and a rejected fit is never uploaded. The uploaded file reads back as
   exactly the table, and is activated only after a matching receipt. Every try at a request first
   waits for the rate limiter.
-- If the run finishes and can write its output, the report lists each sensor once with its true
-  status, and the totals and exit code follow from those. A sensor is `updated` only if its
-  activation was confirmed, and any rows shown are those of its table.
+- If the run finishes and can write its output, the report lists each sensor once, and the totals
+  and exit code follow from the statuses. A sensor is `updated` only if its activation was
+  confirmed, and `rejected` exactly when it's undeclared or its fit was rejected. Any rows that are
+  shown are those of its table.
 
-The rest is only tested. That includes:
+The rest is only tested.
 - Opening the right files, reading their headings and cells, and taking in every row are only
   tested. So are deciding what looks like a slip, and that correct files and options aren't refused.
 - That the breakpoints are the right means, and that thinning picks the right ones, is tested
   against a plain model. So a table is only proved to be close to its readings if it has a tolerance.
-- That an accepted table does go on to be pushed is only tested. So are the gateway's address, the
-  names of the JSON fields, retries, Ctrl-C, and that the waits are long enough for `--rate`.
+- That an accepted table does go on to be pushed, and that a confirmed one is never called `failed`,
+  is only tested. So are the gateway's address, the names of the JSON fields, retries, Ctrl-C, and
+  that the waits are long enough for `--rate`.
 - Whatever follows the status on a report's line is only tested, including that `unchanged` is true
   when replies are lost. So are the error messages, and exit codes 2 and 101.
 
