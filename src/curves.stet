@@ -3,6 +3,7 @@ import ./distances { distance, largest_error, worst_reading }
 import ./pooling
 import ./sensors { Dip, Millionths, Point, PressureSpan, RawSpan, Sensor }
 import ./shapes { Shape }
+import ./thinning { thinned }
 
 // An accepted fit. Only `fit` makes one, and nothing else can be uploaded.
 pub type Curve {
@@ -121,7 +122,7 @@ fn find_reversal(readings: [Point], allowed_dip: Dip) -> (Point, Point)? {
 pub fn fit(sensor: Sensor, readings: [Point], shape: Shape = Shape {}) -> Curve {
   claim if succeeds { result.sensor == sensor }
   claim if succeeds {
-    kept = shape.kept(pooling.breakpoints(readings), readings)
+    kept = thinned(pooling.breakpoints(readings), readings, shape.room_for_fit())
     result.rows == shape.rows(kept, sensor)
       and result.fitted_count == pooling.breakpoints(readings).size
       and result.added_count == result.rows.size - kept.size
@@ -139,7 +140,7 @@ pub fn fit(sensor: Sensor, readings: [Point], shape: Shape = Shape {}) -> Curve 
   }
 
   claim if is_sound(readings, sensor) {
-    kept = shape.kept(pooling.breakpoints(readings), readings)
+    kept = thinned(pooling.breakpoints(readings), readings, shape.room_for_fit())
     succeeds == meets_tolerance(shape.rows(kept, sensor), readings, sensor)
   }
 
@@ -201,7 +202,7 @@ pub fn fit(sensor: Sensor, readings: [Point], shape: Shape = Shape {}) -> Curve 
   // The tolerance comes last, and its reason is true of the table that would have been uploaded.
   claim if fails Rejection.out_of_tolerance(miss) {
     fitted = pooling.breakpoints(readings)
-    rows = shape.rows(shape.kept(fitted, readings), sensor)
+    rows = shape.rows(thinned(fitted, readings, shape.room_for_fit()), sensor)
     (every reading in readings { is_in_range(reading, sensor) })
       and never_reverses(readings, sensor.allowed_dip)
       and fitted.size >= 2
@@ -251,7 +252,7 @@ pub fn fit(sensor: Sensor, readings: [Point], shape: Shape = Shape {}) -> Curve 
   prove not (stuck.covers(fitted[0]) and stuck.covers(fitted[1]))
   prove not readings.all(reading => stuck.covers(reading))
 
-  kept = shape.kept(fitted, readings)
+  kept = thinned(fitted, readings, shape.room_for_fit())
   rows = shape.rows(kept, sensor)
   error = largest_error(readings, rows)
   if sensor.tolerance is some(tolerance) and error > tolerance {

@@ -1,9 +1,8 @@
 // The size and reach that the options ask of every table. A sensor's `fitted` breakpoints are
 // thinned to those that are `kept`, and extending those gives its table's `rows`.
-import ./distances { form_a_curve }
 import ./extending { extended }
 import ./sensors { Point, Sensor }
-import ./thinning { MaxBreakpoints, thinned }
+import ./thinning { MaxBreakpoints }
 
 pub data Shape { max_breakpoints: MaxBreakpoints? = none, extends: Bool = false }
   where leaves_room(max_breakpoints, extends)
@@ -14,7 +13,7 @@ pub fn leaves_room(max_breakpoints: MaxBreakpoints?, extends: Bool) -> Bool {
 }
 
 // Returns how many of the fitted breakpoints may be kept.
-fn Shape.room_for_fit(self) -> MaxBreakpoints? {
+pub fn Shape.room_for_fit(self) -> MaxBreakpoints? {
   claim if @extends and @max_breakpoints is some(most) {
     result is some(room) and room + 2 == most
   } else {
@@ -22,12 +21,6 @@ fn Shape.room_for_fit(self) -> MaxBreakpoints? {
   }
 
   if @extends and @max_breakpoints is some(most) { most - 2 } else { @max_breakpoints }
-}
-
-pub fn Shape.kept(self, fitted: [Point], readings: [Point]) -> List<Point> {
-  proved require form_a_curve(fitted)
-
-  thinned(fitted, readings, @room_for_fit())
 }
 
 pub fn Shape.rows(self, kept: [Point], sensor: Sensor) -> List<Point> {
